@@ -1,0 +1,11 @@
+// Short ways to write the songs that tests play.
+import ./song { Length, Loop, Note, Priority, Song, VoiceCount }
+
+// Makes a loop of `size` rows, from notes that are written as (row, length, priority).
+pub fn loop_of(name: Str, size: Size, notes: [(Size, Length, Priority)]) -> Loop {
+  var pattern = Loop.of_rests(name, size)
+  for (row, length, priority) in notes { pattern.rows[row] = Note { pitch: 60, length, priority } }
+  pattern
+}
+
+pub fn song_of(voices: VoiceCount, loops: [Loop]) -> Song { Song { voices, loops } }

@@ -1,0 +1,52 @@
+// What the player writes: loops of notes, which all start together and repeat at their own lengths.
+
+pub type Pitch = Int where 0 <= it <= 127   // A MIDI note number, so 60 is C4.
+pub type Length = Int where 1 <= it <= 999  // In steps. A step is a sixteenth note.
+pub type Priority = Int where 1 <= it <= 9  // The higher one keeps its voice.
+pub type VoiceCount = Int where 1 <= it <= 64
+pub type Tempo = Int where 20 <= it <= 300  // In quarter notes a minute.
+
+pub data Note { pitch: Pitch, length: Length, priority: Priority }
+
+// There's a row for each step of the loop, and none is a rest.
+pub data Loop { name: Text, rows: List<Note?> } where rows.size > 0, "a loop needs a row"
+
+pub data Song { tempo: Tempo = 120, voices: VoiceCount = 6, loops: List<Loop> }
+  where loops.size > 0, "there has to be a loop"
+
+const pitch_classes = ["C", "C#", "D", "D#", "E", "F", "F#", "G", "G#", "A", "A#", "B"]
+
+pub fn pitch_name(pitch: Pitch) -> Text { "{pitch_classes[pitch % 12]}{pitch / 12 - 1}" }
+
+pub fn Loop.of_rests(name: Str, size: Size) -> Loop {
+  require size > 0
+
+  Loop { name, rows: List.filled_by(size, _ => none) }
+}
+
+// Returns the loop with all of its notes `steps` later, or earlier if that's negative. Notes that
+// pass one end come back in at the other.
+pub fn Loop.shifted(self, steps: Int) -> Loop {
+  split = @rows.size - steps.floor_mod(@rows.size)
+  Loop { name: @name, rows: @rows[split..] + @rows[..split] }
+}
+
+// Returns none if the answer doesn't fit in an Int.
+pub fn common_period(first: Int, second: Int) -> Int? {
+  require first > 0, second > 0
+  claim if result is some(period) { period > 0 and period % first == 0 and period % second == 0 }
+
+  (first / first.gcd(second)).checked_mul(second)
+}
+
+// Returns the number of steps after which all of the loops start together again, or none if that
+// doesn't fit in an Int.
+pub fn Song.cycle(self) -> Int? {
+  claim if result is some(steps) {
+    steps > 0 and every pattern in @loops { steps % pattern.rows.size == 0 }
+  }
+
+  var steps = 1
+  for pattern in @loops { steps = try common_period(steps, pattern.rows.size) }
+  steps
+}
