@@ -1,5 +1,6 @@
 // Short ways to write the songs that tests play.
 import ./song { Length, Loop, Note, Priority, Song, VoiceCount }
+import ./survey { Limit, Survey }
 
 // Makes a loop of `size` rows, from notes that are written as (row, length, priority).
 pub fn loop_of(name: Str, size: Size, notes: [(Size, Length, Priority)]) -> Loop {
@@ -9,3 +10,9 @@ pub fn loop_of(name: Str, size: Size, notes: [(Size, Length, Priority)]) -> Loop
 }
 
 pub fn song_of(voices: VoiceCount, loops: [Loop]) -> Song { Song { voices, loops } }
+
+pub fn surveyed(song: Song, limit: Limit = survey.default_limit) -> Survey {
+  var finished = Survey.new(song, limit)
+  _ = finished.advance(Int.max_value())
+  finished
+}

@@ -7,6 +7,11 @@ pub data Strike { column: Size, row: Size, note: Note, start: Size }
 // Returns the first step on which the note is over, if nothing cuts it.
 pub fn Strike.end(self) -> Int { @start + @note.length }
 
+// A note that's cut on the step where it starts is never heard.
+pub data Cut { strike: Strike, step: Size }
+
+pub fn Cut.lost_steps(self) -> Int { @strike.end() - @step }
+
 // Notes that start together are sent from left to right, so the left one is the older.
 fn Strike.gives_way_to(self, other: Strike) -> Bool {
   if @note.priority != other.note.priority { return @note.priority < other.note.priority }
@@ -69,6 +74,11 @@ pub fn Synth.new(voices: VoiceCount) -> Synth {
   claim every voice in result.voices { voice is none }
 
   Synth { voices: List.filled_by(voices, _ => none), step: 0 }
+}
+
+// Returns the notes that will still be sounding on the next step, unless it cuts them.
+pub fn Synth.held_over(self) -> List<Strike> {
+  @voices.filter_map(voice => voice).filter(strike => strike.end() > @step)
 }
 
 // Gives the new note the first free voice, or else the weakest note's. Returns the note that gave

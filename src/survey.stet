@@ -1,0 +1,96 @@
+// Works through a song's combined cycle, a slice at a time so that the screen stays alive.
+//
+// One cycle isn't always enough. The first begins in silence, but the second begins with whatever
+// is held over from the first, and can have cuts that the first hadn't. So the survey goes on until
+// the held notes are those of exactly one cycle before, after which everything has to repeat. That
+// takes at most one note's length for each priority, since a note's fate only depends on earlier
+// notes if they have a higher priority.
+import ./damage { Damage }
+import ./song { Song }
+import ./synth { Cut, Synth }
+
+// The longest cycle that's checked in full. At 120 beats a minute, it lasts nearly 35 hours.
+pub const default_limit = 1_000_000
+
+pub type Limit = Size where it > 0
+pub type Coverage = unfinished | whole_cycle | too_long
+
+pub type Survey {
+  pub readonly song: Song,
+  pub readonly limit: Limit,
+  pub readonly cycle: Int?,
+  pub readonly coverage: Coverage = :unfinished,
+  // The cuts in one cycle once it repeats, or in the checked span if the cycle is too long.
+  pub readonly damage: Damage = Damage {},
+  // How often each note is cut in the checked span, by column and row.
+  pub readonly cuts_by_note: List<List<Int>>,
+  synth: Synth,
+  echo: Synth,  // Once a cycle has been played, this follows one cycle behind `synth`.
+}
+  claim @cycle == @song.cycle()
+
+  // It only says that it covered the cycle if it played all of it.
+  claim if @coverage is :whole_cycle { @cycle is some(steps) and steps <= @synth.step }
+
+  // It only gives up on a cycle that's over the limit, and then it has played up to the limit.
+  claim if @coverage is :too_long { @synth.step >= @limit and not is_within(@cycle, @limit) }
+
+fn is_within(cycle: Int?, limit: Limit) -> Bool { cycle is some(steps) and steps <= limit }
+
+pub fn Survey.new(song: Song, limit: Limit = default_limit) -> Survey {
+  Survey {
+    song,
+    limit,
+    cycle: song.cycle(),
+    cuts_by_note: song.loops.map(pattern => List.filled(pattern.rows.size, 0)),
+    synth: Synth.new(song.voices),
+    echo: Synth.new(song.voices),
+  }
+}
+
+// Returns how many steps have been checked, counting from the start.
+pub fn Survey.span(self) -> Size { @synth.step }
+
+pub fn Survey.is_finished(self) -> Bool { @coverage is not :unfinished }
+
+// Says whether `later` holds the same notes as `earlier`, as far along. Which voice has which note
+// makes no difference to what's cut.
+fn holds_the_same(later: Synth, earlier: Synth) -> Bool { phases(later) == phases(earlier) }
+
+fn phases(player: Synth) -> List<(Int, Int)> {
+  player.held_over().map(strike => (Int(strike.column), player.step - strike.start)).sorted()
+}
+
+fn Survey.play_step(edit self) {
+  require @coverage is :unfinished
+
+  step = @synth.step
+  for strike in @synth.play_step(@song) {
+    @damage.add(Cut { strike, step })
+    @cuts_by_note[strike.column][strike.row] += 1
+  }
+
+  if @cycle is some(cycle) and cycle <= @limit {
+    // What the echo cuts is more than a cycle ago, so it no longer counts.
+    if step >= cycle {
+      for strike in @echo.play_step(@song) { @damage.remove(Cut { strike, step: step - cycle }) }
+    }
+
+    if @synth.step >= cycle and holds_the_same(@synth, @echo) { @coverage = :whole_cycle }
+  } else if @synth.step >= @limit {
+    @coverage = :too_long
+  }
+}
+
+// Goes on until it's finished or has done about this much work, where a unit is one loop looking
+// at one voice. Returns the work that's left over.
+pub fn Survey.advance(edit self, work: Int) -> Int {
+  step_cost = @song.loops.size * @song.voices
+  var left = work
+  while left > 0 and not @is_finished() {
+    @play_step()
+    left -= step_cost
+  }
+
+  left
+}

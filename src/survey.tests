@@ -1,0 +1,73 @@
+import ./helpers { loop_of, song_of, surveyed }
+import ./model { SmallSong }
+
+// Adds up the model's cuts that happen from step `from` up to `to`.
+fn model_damage(song: Song, from: Int, to: Int) -> Damage {
+  var total = Damage {}
+  for note in model.hear(song, to) {
+    if note.cut_at is some(step) and step >= from {
+      total.by_priority[note.priority - 1] += 1
+      total.lost_steps += note.start + note.length - step
+    }
+  }
+
+  total
+}
+
+test "with nothing held over, one cycle is checked" {
+  survey = surveyed(song_of(1, [loop_of("a", 4, [(0, 1, 1)]), loop_of("b", 3, [(0, 1, 2)])]))
+  expect survey.coverage is :whole_cycle and survey.span() == 12
+  expect survey.damage.cuts() == 1 and survey.cuts_by_note == [[1, 0, 0, 0], [0, 0, 0]]
+}
+
+test "a cut that only happens after the end of the cycle is found" {
+  survey = surveyed(song_of(1, [loop_of("a", 4, [(3, 3, 1)]), loop_of("b", 4, [(0, 1, 2)])]))
+  expect survey.coverage is :whole_cycle and survey.span() == 5
+  expect survey.damage.cuts() == 1 and survey.damage.lost_steps == 2
+}
+
+test "a drone that takes many cycles to fill the voices is followed" {
+  survey = surveyed(song_of(6, [loop_of("a", 2, [(0, 13, 1)])]))
+  expect survey.coverage is :whole_cycle and survey.span() == 13
+  expect survey.damage.cuts() == 1 and survey.damage.lost_steps == 1
+}
+
+test "a cycle of exactly the limit is checked, and a longer one stops there" {
+  song = song_of(1, [loop_of("a", 7, [(6, 2, 1)]), loop_of("b", 5, [(0, 1, 2)])])
+  expect surveyed(song, 35).coverage is :whole_cycle and surveyed(song, 35).span() == 36
+  expect surveyed(song, 34).coverage is :too_long and surveyed(song, 34).span() == 34
+}
+
+test "a cycle that's too long to count stops at the limit" {
+  survey = surveyed(song_of(6, List.filled_by(60, i => loop_of("a", i + 1, []))), 100)
+  expect survey.cycle is none and survey.coverage is :too_long and survey.span() == 100
+}
+
+test "the damage is that of any distant cycle" (small: SmallSong, offset: u8) {
+  survey = surveyed(small.song())
+  cycle = survey.cycle else panic("small loops have a cycle")
+  expect survey.coverage is :whole_cycle
+  expect survey.damage == model_damage(survey.song, 100 + Int(offset), 100 + Int(offset) + cycle)
+}
+
+test "every cut after the checked span repeats the one a cycle before" (small: SmallSong) {
+  survey = surveyed(small.song())
+  cycle = survey.cycle else panic("small loops have a cycle")
+  cuts = model.hear(survey.song, 250)
+    .filter_map(note => { note.cut_at.map(step => (step, note.column, note.start)) })
+  moved = cuts.map(((step, column, start)) => (step + cycle, column, start + cycle))
+  expect cuts.filter(cut => cut.0 >= survey.span())
+    == moved.filter(cut => survey.span() <= cut.0 < 250)
+}
+
+test "if the cycle is too long, the damage is that of the span" (small: SmallSong) {
+  song = Song { ..small.song(), loops: small.song().loops + [loop_of("long", 101, [])] }
+  survey = surveyed(song, 100)
+  expect survey.coverage is :too_long and survey.damage == model_damage(song, 0, 100)
+}
+
+test "working in slices gives the same answer" (small: SmallSong) {
+  var survey = Survey.new(small.song())
+  while not survey.is_finished() { _ = survey.advance(1) }
+  expect survey == surveyed(small.song())
+}
