@@ -24,6 +24,20 @@ pub fn Loop.of_rests(name: Str, size: Size) -> Loop {
   Loop { name, rows: List.filled_by(size, _ => none) }
 }
 
+pub fn Loop.with_row(self, row: Size, note: Note?) -> Loop {
+  require row < @rows.size
+  var changed = copy self
+  changed.rows[row] = note
+  changed
+}
+
+pub fn Song.with_loop(self, column: Size, take pattern: Loop) -> Song {
+  require column < @loops.size
+  var changed = copy self
+  changed.loops[column] = pattern
+  changed
+}
+
 // Returns the loop with all of its notes `steps` later, or earlier if that's negative. Notes that
 // pass one end come back in at the other.
 pub fn Loop.shifted(self, steps: Int) -> Loop {

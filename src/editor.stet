@@ -1,0 +1,186 @@
+// The table as the player edits it: a cursor, the changes that keys make, and undo.
+import ./song { Length, Loop, Note, Pitch, Priority, Song, Tempo, VoiceCount }
+
+const new_loop_rows = 16
+
+pub type Field = pitch | length | priority
+pub data Cursor { column: Size = 0, row: Size = 0, field: Field = :pitch }
+
+// A refused edit changes nothing.
+pub table Refusal | message: Str {
+  on_a_rest       | "That row is a rest. Press a letter from a to g to put a note there."
+  pitch_range     | "Pitches go from C-1 to G9."
+  length_range    | "Lengths go from 1 to 999 steps."
+  priority_range  | "Priorities go from 1 to 9."
+  voices_range    | "There can be from 1 to 64 voices."
+  tempo_range     | "The tempo goes from 20 to 300."
+  last_row        | "A loop needs at least one row."
+  last_loop       | "The table needs at least one loop."
+  nothing_to_undo | "There's nothing to undo."
+  nothing_to_redo | "There's nothing to redo."
+}
+
+data Version { song: Song, cursor: Cursor }
+
+pub type Editor {
+  pub readonly song: Song,
+  pub readonly cursor: Cursor = Cursor {},
+  is_typing_length: Bool = false,  // If so, the next digit goes on the end of the length.
+  past: List<Frozen<Version>> = [],
+  future: List<Frozen<Version>> = [],
+}
+  // The cursor is always on a row of the table.
+  claim @cursor.column < @song.loops.size and @cursor.row < @song.loops[@cursor.column].rows.size
+
+pub fn Editor.new(song: Song) -> Editor { Editor { song } }
+
+pub fn Editor.pattern(self) -> read Loop { @song.loops[@cursor.column] }
+pub fn Editor.note(self) -> Note? { @pattern().rows[@cursor.row] }
+
+// Shows this song, with the cursor as near to `wanted` as the song allows.
+fn Editor.show(edit self, take song: Song, wanted: Cursor) {
+  column = min(wanted.column, song.loops.size - 1)
+  @cursor = Cursor { ..wanted, column, row: min(wanted.row, song.loops[column].rows.size - 1) }
+  @song = song
+  @is_typing_length = false
+}
+
+pub fn Editor.select(edit self, column: Size, row: Size) {
+  @show(@song, Cursor { ..@cursor, column, row })
+}
+
+// The cursor goes round the ends of the loop, as the music does.
+pub fn Editor.move_rows(edit self, rows: Int) {
+  @select(@cursor.column, (@cursor.row + rows).floor_mod(@pattern().rows.size))
+}
+
+pub fn Editor.move_loops(edit self, loops: Int) { @move_fields(loops * Field.all.size) }
+
+pub fn Editor.move_fields(edit self, fields: Int) {
+  count = Field.all.size
+  at = (@cursor.column * count + Int(@cursor.field) + fields).floor_mod(@song.loops.size * count)
+  @show(@song, Cursor { column: at / count, row: @cursor.row, field: Field.all[at % count] })
+}
+
+// Every edit comes through here, so that it can be undone.
+pub fn Editor.replace_song(edit self, take song: Song) {
+  if song != @song {
+    @past.push(Frozen.of(Version { song: @song, cursor: @cursor }))
+    @future.clear()
+  }
+
+  @show(song, @cursor)
+}
+
+pub fn Editor.undo(edit self) {
+  earlier = @past.pop() else fail Refusal.nothing_to_undo
+  @future.push(Frozen.of(Version { song: @song, cursor: @cursor }))
+  @show(earlier.song, earlier.cursor)
+}
+
+pub fn Editor.redo(edit self) {
+  later = @future.pop() else fail Refusal.nothing_to_redo
+  @past.push(Frozen.of(Version { song: @song, cursor: @cursor }))
+  @show(later.song, later.cursor)
+}
+
+fn Editor.replace_loop(edit self, take pattern: Loop) {
+  @replace_song(@song.with_loop(@cursor.column, pattern))
+}
+
+pub fn Editor.set_note(edit self, note: Note?) {
+  @replace_loop(@pattern().with_row(@cursor.row, note))
+}
+
+// A new note takes its length, priority and octave from the nearest note above it.
+fn Editor.nearest_note(self) -> Note {
+  rows = @pattern().rows
+  for back in 0..rows.size {
+    if rows[(@cursor.row - back).floor_mod(rows.size)] is some(note) { return note }
+  }
+
+  Note { pitch: 60, length: 2, priority: 5 }
+}
+
+// `semitone` counts up from C.
+pub fn Editor.type_letter(edit self, semitone: Int) {
+  note = @nearest_note()
+  pitch = Pitch.of(note.pitch / 12 * 12 + semitone) else fail Refusal.pitch_range
+  @set_note(Note { ..note, pitch })
+}
+
+fn Editor.set_field(edit self, note: Note, value: Int) {
+  @set_note(match @cursor.field {
+    :pitch => Note { ..note, pitch: Pitch.of(value) else fail Refusal.pitch_range }
+    :length => Note { ..note, length: Length.of(value) else fail Refusal.length_range }
+    :priority => Note { ..note, priority: Priority.of(value) else fail Refusal.priority_range }
+  })
+}
+
+// A digit is a pitch's octave, the next digit of a length, or a priority.
+pub fn Editor.type_digit(edit self, digit: Int) {
+  note = @note() else fail Refusal.on_a_rest
+  @set_field(note, match @cursor.field {
+    :pitch => (digit + 1) * 12 + note.pitch % 12
+    :length => if @is_typing_length and note.length < 100 {
+      note.length * 10 + digit
+    } else {
+      digit
+    }
+    :priority => digit
+  })
+
+  @is_typing_length = @cursor.field is :length
+}
+
+pub fn Editor.nudge(edit self, amount: Int) {
+  note = @note() else fail Refusal.on_a_rest
+  value: Int = match @cursor.field {
+    :pitch => note.pitch
+    :length => note.length
+    :priority => note.priority
+  }
+
+  @set_field(note, value + amount)
+}
+
+pub fn Editor.shift(edit self, steps: Int) {
+  @replace_loop(@pattern().shifted(steps))
+  @move_rows(steps)
+}
+
+pub fn Editor.add_row(edit self) {
+  @replace_loop(Loop { name: @pattern().name, rows: @pattern().rows + [none] })
+}
+
+pub fn Editor.remove_last_row(edit self) {
+  rows = @pattern().rows
+  if rows.size == 1 { fail Refusal.last_row }
+  @replace_loop(Loop { name: @pattern().name, rows: rows[..rows.size - 1] })
+}
+
+pub fn Editor.rename(edit self, name: Str) { @replace_loop(Loop { name, rows: @pattern().rows }) }
+
+pub fn Editor.add_loop(edit self) {
+  var number = @song.loops.size + 1
+  while @song.loops.any(pattern => pattern.name == "Loop {number}") { number += 1 }
+  added = Loop.of_rests("Loop {number}", new_loop_rows)
+  @replace_song(Song { ..@song, loops: @song.loops + [added] })
+  @show(@song, Cursor { column: @song.loops.size - 1 })
+}
+
+pub fn Editor.remove_loop(edit self) {
+  if @song.loops.size == 1 { fail Refusal.last_loop }
+  loops = @song.loops[..@cursor.column] + @song.loops[@cursor.column + 1..]
+  @replace_song(Song { ..@song, loops })
+}
+
+pub fn Editor.change_voices(edit self, amount: Int) {
+  voices = VoiceCount.of(@song.voices + amount) else fail Refusal.voices_range
+  @replace_song(Song { ..@song, voices })
+}
+
+pub fn Editor.change_tempo(edit self, amount: Int) {
+  tempo = Tempo.of(@song.tempo + amount) else fail Refusal.tempo_range
+  @replace_song(Song { ..@song, tempo })
+}

@@ -1,0 +1,103 @@
+import ./helpers { loop_of, song_of }
+
+fn two_loops() -> Editor {
+  Editor.new(song_of(6, [loop_of("a", 4, [(0, 3, 7)]), loop_of("b", 2, [])]))
+}
+
+test "the cursor goes round a loop, and lands inside a shorter one" {
+  var editor = two_loops()
+  editor.move_rows(-1)
+  expect editor.cursor == Cursor { row: 3 }
+  editor.move_fields(-1)
+  expect editor.cursor == Cursor { column: 1, row: 1, field: :priority }
+  editor.move_loops(1)
+  expect editor.cursor == Cursor { row: 1, field: :priority }
+}
+
+test "a new note follows the one above it" {
+  var editor = two_loops()
+  editor.type_digit(2)
+  editor.move_rows(2)
+  editor.type_letter(7)
+  expect editor.note() == Note { pitch: 43, length: 3, priority: 7 }
+}
+
+test "digits build up a length until something else happens" {
+  var editor = two_loops()
+  editor.move_fields(1)
+  for digit in [1, 2, 0] { editor.type_digit(digit) }
+  expect editor.note()?.length == 120
+  editor.type_digit(4)
+  expect editor.note()?.length == 4
+  editor.move_rows(4)
+  editor.type_digit(8)
+  expect editor.note()?.length == 8
+}
+
+test "a value that's out of range is refused" {
+  var editor = two_loops()
+  expect editor.nudge(68) fails :pitch_range
+  editor.move_fields(1)
+  expect editor.type_digit(0) fails :length_range
+  editor.move_fields(1)
+  expect editor.nudge(3) fails :priority_range
+  expect editor.change_voices(-6) fails :voices_range
+  expect editor.change_tempo(181) fails :tempo_range
+  editor.move_rows(1)
+  expect editor.nudge(1) fails :on_a_rest
+  expect editor.song == two_loops().song
+}
+
+test "the last row and the last loop stay" {
+  var editor = two_loops()
+  editor.remove_loop()
+  editor.remove_last_row()
+  expect editor.remove_last_row() fails :last_row
+  expect editor.remove_loop() fails :last_loop
+  expect editor.song.loops == [loop_of("b", 1, [])]
+}
+
+test "a new loop gets a name of its own" {
+  var editor = two_loops()
+  editor.rename("Loop 3")
+  editor.add_loop()
+  expect editor.pattern() == loop_of("Loop 4", 16, [])
+}
+
+type Edit = move(i8) | letter | digit | rest | shift | grow | shrink | add | remove
+
+test "undo goes back through every edit, and redo returns" (edits: List<Edit>) {
+  var editor = two_loops(), versions: List<Song> = [editor.song]
+  for step in edits {
+    {
+      match step {
+        :move(amount) => editor.move_fields(amount)
+        :letter => editor.type_letter(4)
+        :digit => editor.type_digit(3)
+        :rest => editor.set_note(none)
+        :shift => editor.shift(1)
+        :grow => editor.add_row()
+        :shrink => editor.remove_last_row()
+        :add => editor.add_loop()
+        :remove => editor.remove_loop()
+      }
+    } catch _ {
+      expect versions.last() == editor.song
+    }
+
+    if versions.last() != editor.song { versions.push(editor.song) }
+  }
+
+  for version in reverse versions[..versions.size - 1] {
+    editor.undo()
+    expect editor.song == version
+  }
+
+  expect editor.undo() fails :nothing_to_undo
+  for version in versions[1..] {
+    editor.redo()
+    expect editor.song == version
+  }
+
+  expect editor.redo() fails :nothing_to_redo
+}
