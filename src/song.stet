@@ -26,6 +26,7 @@ pub fn Loop.of_rests(name: Str, size: Size) -> Loop {
 
 pub fn Loop.with_row(self, row: Size, note: Note?) -> Loop {
   require row < @rows.size
+
   var changed = copy self
   changed.rows[row] = note
   changed
@@ -33,6 +34,7 @@ pub fn Loop.with_row(self, row: Size, note: Note?) -> Loop {
 
 pub fn Song.with_loop(self, column: Size, take pattern: Loop) -> Song {
   require column < @loops.size
+
   var changed = copy self
   changed.loops[column] = pattern
   changed

@@ -1,0 +1,68 @@
+// What each key does.
+import extra/term_ui as ui
+import extra/tui { Key, Mods }
+import ./app { App }
+import ./editor as editing { Editor }
+
+table semitone_of(letter: Char) -> Int? {
+  'c'  => 0
+  'd'  => 2
+  'e'  => 4
+  'f'  => 5
+  'g'  => 7
+  'a'  => 9
+  'b'  => 11
+  else => none
+}
+
+fn edit_table(edit editor: Editor, key: Key, mods: Mods) {
+  match key {
+    :up => editor.move_rows(-1)
+    :down => editor.move_rows(1)
+    :page_up => editor.move_rows(-4)
+    :page_down => editor.move_rows(4)
+    :home => editor.select(editor.cursor.column, 0)
+    :end => editor.select(editor.cursor.column, editor.pattern().rows.size - 1)
+    :left => editor.move_fields(-1)
+    :right => editor.move_fields(1)
+    :tab => editor.move_loops(if mods.has_shift { -1 } else { 1 })
+    :delete | :backspace | :char('.') => editor.set_note(none)
+    :char('+' | '=') => editor.nudge(1)
+    :char('-') => editor.nudge(-1)
+    :char(']') => editor.add_row()
+    :char('[') => editor.remove_last_row()
+    :char('>') => editor.shift(1)
+    :char('<') => editor.shift(-1)
+    :char('N') => editor.add_loop()
+    :char('X') => editor.remove_loop()
+    :char('V') => editor.change_voices(1)
+    :char('v') => editor.change_voices(-1)
+    :char('T') => editor.change_tempo(1)
+    :char('t') => editor.change_tempo(-1)
+    :char('u') => editor.undo()
+    :char('U') => editor.redo()
+    :char(typed) => {
+      if semitone_of(typed) is some(semitone) { editor.type_letter(semitone) }
+      if typed.to_digit(10) is some(digit) { editor.type_digit(digit) }
+    }
+    else => {}
+  }
+}
+
+fn press(edit state: App, key: Key, mods: Mods) {
+  match key {
+    :char('q') => ui.quit()
+    else => state.change((edit editor) => edit_table(edit editor, key, mods))
+  }
+}
+
+// Keys with Ctrl or Alt are left alone, so that Ctrl-C, Ctrl-L and Ctrl-Z work as usual.
+pub fn listen(edit state: App) {
+  ui.on_event(event => {
+    :key(key, mods) = event else return false
+    if mods is not :plain | :shift { return false }
+    state.notice = none
+    press(edit state, key, mods)
+    true
+  })
+}

@@ -1,0 +1,28 @@
+// Runs the view with no terminal.
+import extra/term_ui as ui
+import extra/tui { Frame }
+import ./app { App }
+import ./song { Song }
+import ./view
+
+pub const up = "\x1b[A"
+pub const down = "\x1b[B"
+pub const right = "\x1b[C"
+pub const left = "\x1b[D"
+pub const escape = "\x1b"
+
+pub data Screen { state: App, session: ui.Session }
+
+pub fn Screen.new(song: Song, size: (Int, Int) = (80, 24)) -> Screen {
+  Screen { state: App.new(song), session: ui.Session.new(size) }
+}
+
+pub fn Screen.frame(edit self) -> Frame {
+  @session.render((edit provider) => with ui.View = edit provider { view.show(edit @state) })
+}
+
+// Types the keys, and returns the text that's then on the screen.
+pub fn Screen.press(edit self, keys: Str) -> Text {
+  @session.send_keys(keys, uses_alt: false)
+  @frame().text()
+}

@@ -1,0 +1,76 @@
+// Draws the pattern table, which has a column for each loop and a row for each step.
+import unicode
+import extra/tui { Frame, Style }
+import ./app { App }
+import ./editor { Field }
+import ./song { Note }
+import ./styles
+
+const gutter_width = 5
+const column_width = 12
+const header_height = 2
+
+// Returns the first of `count` things to show, so that `selected` is near the middle of `room`.
+pub fn first_shown(selected: Int, count: Int, room: Int) -> Size {
+  max(min(selected - room / 2, count - room), 0)
+}
+
+pub fn draw(edit frame: Frame, state: App) {
+  loops = state.editor.song.loops
+  cursor = state.editor.cursor
+  columns = max((frame.columns - gutter_width) / column_width, 1)
+  rows = max(frame.rows - header_height, 1)
+  longest = loops.map(pattern => pattern.rows.size).max() else panic("a song has a loop")
+  first_column = first_shown(cursor.column, loops.size, columns)
+  first_row = first_shown(cursor.row, longest, rows)
+  end_column = min(first_column + columns, loops.size)
+  end_row = min(first_row + rows, longest)
+
+  for row in first_row..end_row {
+    style = if row % 4 == 0 { styles.plain } else { styles.faint }
+    frame.put(0, header_height + row - first_row, "{row + 1}".pad_start(gutter_width - 1), style)
+  }
+
+  for column in first_column..end_column {
+    x = gutter_width + (column - first_column) * column_width
+    draw_header(edit frame, x, state, column)
+    size = loops[column].rows.size
+    for row in first_row..min(end_row, size) {
+      draw_row(edit frame, (x, header_height + row - first_row), state, column, row)
+    }
+
+    if size >= first_row {
+      frame.put(x, header_height + size - first_row, "╰───────╯", styles.of_loop(column))
+    }
+  }
+
+  if first_column > 0 { frame.put(gutter_width - 2, 0, "‹", styles.strong) }
+  if end_column < loops.size { frame.put(frame.columns - 1, 0, "›", styles.strong) }
+}
+
+fn draw_header(edit frame: Frame, x: Int, state: App, column: Size) {
+  pattern = state.editor.song.loops[column]
+  style = Style { ..styles.of_loop(column), bold: true }
+  frame.put(x, 0, unicode.truncate(pattern.name, column_width - 1), style)
+  frame.put(x, 1, pattern.rows.size.with_noun("step"), styles.faint)
+}
+
+fn field_text(note: Note?, field: Field) -> Text {
+  match field {
+    :pitch => (note.map(played => song.pitch_name(played.pitch)) else "·").pad_end(4)
+    :length => (note.map(played => "{played.length}") else "").pad_start(3)
+    :priority => note.map(played => "{played.priority}") else " "
+  }
+}
+
+fn draw_row(edit frame: Frame, at: (Int, Int), state: App, column: Size, row: Size) {
+  note = state.editor.song.loops[column].rows[row]
+  cursor = state.editor.cursor
+  style = if note is none { styles.faint } else { styles.of_loop(column) }
+  frame.put(at.0, at.1, "", style)
+  for field in Field.all {
+    is_selected = cursor.column == column and cursor.row == row and cursor.field == field
+    if field is :priority { frame.append(" ", style) }
+    frame.append(field_text(note, field), Style { ..style, reverse: is_selected })
+  }
+}
