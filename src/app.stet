@@ -5,7 +5,11 @@ import ./song { Song }
 
 pub type Notice = news(Text) | problem(Text)
 
-pub data App { editor: Editor, notice: Notice? = none }
+pub data App {
+  editor: Editor,
+  notice: Notice? = none,      // This lasts until the next key.
+  save_problem: Text? = none,  // This lasts until a save works.
+}
 
 pub fn App.new(song: Song) -> App { App { editor: Editor.new(song) } }
 

@@ -1,29 +1,60 @@
-// sixvoices
+// sixvoices FOLDER
 //
-// A pattern table for loops that share a synthesizer's voices.
+// A pattern table for loops that share a synthesizer's voices. The table is saved in FOLDER as it
+// changes.
 import cli
 import io
 import screen_io { ScreenIo }
 import terminal
 import extra/term_ui as ui
 import ./app { App }
+import ./piece
 import ./sample
+import ./song { Song }
 import ./view
 
 // Finds the moments when loops of unequal length run a synthesizer out of voices.
-data Options is cli.Cli {}
+data Options {
+  folder: cli.File,  // where the piece is kept. It's made if it isn't there
+  blank: Bool,       // start a new piece with one empty loop, in place of the sample
+}
+
+Options is cli.Cli { folder as "FOLDER" }
 
 // How long the program has to finish after a signal such as SIGTERM.
 const time_to_stop = 5s
+const save_interval = 500ms
+
+type Failure { message: LogLine }
+
+// `saved` is the table that the folder holds.
+type State { app: App, saved: Song? }
+
+fn save_changes(folder: Path, edit state: State) {
+  if state.saved != state.app.editor.song {
+    // A save that fails may still have replaced the file, so nothing is known until it's done.
+    state.saved = none
+    piece.save_table(folder, state.app.editor.song)
+    state.saved = state.app.editor.song
+  }
+
+  state.app.save_problem = none
+}
+
+fn autosave(folder: Path, edit state: State) {
+  if state.saved != state.app.editor.song and ui.every("save", save_interval) {
+    save_changes(folder, edit state) catch e { state.app.save_problem = "{e}" }
+  }
+}
 
 // Takes over the terminal, runs the view until it ends, and then puts the terminal back.
-fn run_on_screen(edit app: App) -> ui.Ending {
+fn run_on_screen(folder: Path, edit state: State) -> ui.Ending {
+  options = ui.Options { uses_mouse: false, uses_alt: false }
   (ending, received) = terminal.full_screen(time_to_stop, screen => with ScreenIo = screen.io() {
-    ui.run(
-      edit app,
-      ui.Options { uses_mouse: false, uses_alt: false },
-      (edit draft, edit provider) => with ui.View = edit provider { view.show(edit draft) },
-    )
+    ui.run(edit state, options, (edit draft, edit provider) => with ui.View = edit provider {
+      view.show(edit draft.app)
+      autosave(folder, edit draft)
+    })
   })
 
   // If a signal stopped the program, it exits by that signal once main has returned.
@@ -31,14 +62,42 @@ fn run_on_screen(edit app: App) -> ui.Ending {
   ending
 }
 
-fn main() -> u8 {
-  _ = cli.read<Options>("sixvoices") catch e { return cli.report(e) }
-  var app = App.new(sample.loops())
-  ending = run_on_screen(edit app) catch e {
-    return io.report(1, "sixvoices: can't use the terminal: {e}")
+fn run(folder: Path, starting_song: Song) -> ui.Ending {
+  io.make_folders(folder) catch e { fail Failure { message: "can't make the folder: {e}" } }
+
+  // Two copies of the program would save over each other's work.
+  _lock = io.lock("{folder}/", wait: 0s) catch e {
+    if e.reason is :busy {
+      fail Failure { message: "that piece is already open somewhere else" }
+    }
+
+    fail Failure { message: "can't open the folder: {e}" }
   }
 
-  // Save the user's work however it ended, but act on what they chose only after a quit.
+  saved = piece.load_table(folder) catch e {
+    fail Failure { message: "can't read table.json: {e}" }
+  }
+
+  var state = State { app: App.new(saved else starting_song), saved }
+  ending = run_on_screen(folder, edit state) catch e {
+    fail Failure { message: "can't use the terminal: {e}" }
+  }
+
+  save_changes(folder, edit state) catch e {
+    Console.print(piece.table_text(state.app.editor.song))
+    fail Failure { message: "can't save the table, so it's printed above: {e}" }
+  }
+
+  ending
+}
+
+fn main() -> u8 {
+  options = cli.read<Options>("sixvoices") catch e { return cli.report(e) }
+  starting_song = if options.blank { sample.blank() } else { sample.loops() }
+  ending = run(options.folder.path(), starting_song) catch failure {
+    return io.report(1, "sixvoices: {failure.message}")
+  }
+
   match ending {
     :quit => 0
     :interrupted => 130  // as a shell reports Ctrl-C

@@ -1,35 +1,68 @@
 // These tests run the real main on a fake terminal. Time is simulated, so waiting takes no time.
+import json
 import sockets { FakeSignals }
-import system { FakeEnv, FakeLog, FakeStdin, FakeStdout }
+import system { FakeDisk, FakeEnv, FakeLog, FakeStdin, FakeStdout }
 import unix { FakeTerminal }
 
-with Env = FakeEnv.new(),
+with Env = FakeEnv { vars: Map(), arguments: ["set", "--blank"] },
+  Fs, Disk, FileInfo, FileControl = FakeDisk.new(),
   Log = FakeLog.new(),
   Signals = FakeSignals.new(),
   Stdin = FakeStdin { input: [], stays_open: true },
   Stdout, Console = FakeStdout.new(),
   Terminal = FakeTerminal.new()
 
-test "q quits, and the terminal is put back" {
+fn first_saved_pitch() -> song.Pitch? { (try piece.load_table("set")).loops[0].rows[0]?.pitch }
+
+test "q saves and quits, the terminal is put back, and the next run carries on" {
   // If the q were lost, the program would rightly keep running.
   run_as_written()
-  Stdin.after(1s, "b")
-  Stdin.after(2s, "q")
-  expect main() == 0 and Terminal.mode is :normal
-  expect Stdout.out.contains("B1")
+  Stdin.after(1s, "bq")
+  expect main() == 0 and Terminal.mode is :normal and first_saved_pitch() == 71
+  Stdin.after(1s, "+q")
+  expect main() == 0 and first_saved_pitch() == 72
 }
 
-test "Ctrl-C isn't a success" {
+test "Ctrl-C isn't a success, but it saves" {
   run_as_written()
-  Stdin.after(1s, "\x03")
-  expect main() == 130
+  Stdin.after(1s, "d\x03")
+  expect main() == 130 and first_saved_pitch() == 62
 }
 
-test "the terminal is put back after SIGTERM" {
+test "after SIGTERM, the table is saved and the terminal is put back" {
   run_as_written()  // If the signal were lost, the program would rightly keep running.
+  Stdin.after(900ms, "e")
   Signals.after(1s, :term)
   _ = main()
-  expect Terminal.mode is :normal and Signals.exit_signal == :term
+  expect Terminal.mode is :normal and Signals.exit_signal == :term and first_saved_pitch() == 64
+}
+
+test "a table that can't be saved is printed at the end" {
+  run_as_written()
+  Fs.free_bytes = 0
+  Stdin.after(1s, "b")
+  Stdin.after(2s, "q")
+  expect main() == 1
+  expect Stdout.out.contains("Not saved") and Stdout.out.contains(`"pitch": 71`)
+}
+
+test "a file that isn't a valid table is left alone" {
+  run_as_written()
+  contents = each(
+    "shopping list",
+    `{"loops":[]}`,
+    `{"loops":[{"name":"a","rows":[]}]}`,
+    `{"voices":0,"loops":[{"name":"a","rows":[null]}]}`,
+    `{"loops":[{"name":"a","rows":[{"pitch":60,"length":0,"priority":1}]}]}`,
+    `{"swing":3,"loops":[{"name":"a","rows":[null]}]}`,
+  )
+  Fs.files["set/table.json"] = copy contents.bytes
+  expect main() == 1 and Fs.files["set/table.json"] == contents
+  expect Log.lines.any(line => line.contains("can't read table.json"))
+}
+
+test "any table reads back as it was saved" (written: Song) {
+  expect json.decode_saved<Song>(piece.table_text(written)) == written
 }
 
 test "it says so if there's no terminal" {

@@ -21,3 +21,5 @@ pub fn loops() -> Song {
     ],
   }
 }
+
+pub fn blank() -> Song { Song { loops: [Loop.of_rests("Loop 1", 16)] } }

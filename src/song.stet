@@ -1,4 +1,5 @@
 // What the player writes: loops of notes, which all start together and repeat at their own lengths.
+import json { Json }
 
 pub type Pitch = Int where 0 <= it <= 127   // A MIDI note number, so 60 is C4.
 pub type Length = Int where 1 <= it <= 999  // In steps. A step is a sixteenth note.
@@ -13,6 +14,8 @@ pub data Loop { name: Text, rows: List<Note?> } where rows.size > 0, "a loop nee
 
 pub data Song { tempo: Tempo = 120, voices: VoiceCount = 6, loops: List<Loop> }
   where loops.size > 0, "there has to be a loop"
+
+pub Song is Json { is_saved = true }
 
 const pitch_classes = ["C", "C#", "D", "D#", "E", "F", "F#", "G", "G#", "A", "A#", "B"]
 

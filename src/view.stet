@@ -23,6 +23,7 @@ fn title_line(song: Song) {
 }
 
 fn status_line(state: App) {
+  if state.save_problem is some(problem) { ui.label("Not saved: {problem}", style: styles.bad) }
   match state.notice {
     some(:news(text)) => ui.text(text, style: styles.good)
     some(:problem(text)) => ui.text(text, style: styles.bad)
