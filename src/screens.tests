@@ -26,3 +26,14 @@ pub fn Screen.press(edit self, keys: Str) -> Text {
   @session.send_keys(keys, uses_alt: false)
   @frame().text()
 }
+
+// Lets the checking finish, and returns the text that's then on the screen.
+pub fn Screen.settle(edit self) -> Text {
+  _ = @frame()
+  while @state.has_work() {
+    @session.advance(1ms)
+    _ = @frame()
+  }
+
+  @frame().text()
+}

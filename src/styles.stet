@@ -5,6 +5,7 @@ pub const plain = Style {}
 pub const faint = Style { dim: true }
 pub const strong = Style { bold: true }
 pub const good = Style { color: :green, bold: true }
+pub const caution = Style { color: :yellow, bold: true }
 pub const bad = Style { color: :red, bold: true }
 
 // Red is kept for cuts.

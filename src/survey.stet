@@ -82,10 +82,10 @@ fn Survey.play_step(edit self) {
   }
 }
 
-// Goes on until it's finished or has done about this much work, where a unit is one loop looking
-// at one voice. Returns the work that's left over.
+// Goes on until it's finished or has done about this much work, where a unit takes a nanosecond or
+// so. Returns the work that's left over.
 pub fn Survey.advance(edit self, work: Int) -> Int {
-  step_cost = @song.loops.size * @song.voices
+  step_cost = (@song.loops.size + 1) * (@song.voices + 8)
   var left = work
   while left > 0 and not @is_finished() {
     @play_step()

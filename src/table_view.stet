@@ -73,4 +73,6 @@ fn draw_row(edit frame: Frame, at: (Int, Int), state: App, column: Size, row: Si
     if field is :priority { frame.append(" ", style) }
     frame.append(field_text(note, field), Style { ..style, reverse: is_selected })
   }
+
+  if state.survey.cuts_by_note[column][row] > 0 { frame.append("×", styles.bad) }
 }

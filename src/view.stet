@@ -4,14 +4,18 @@ import ./app { App }
 import ./keys
 import ./song { Song }
 import ./styles
+import ./summary
 import ./table_view
 
 // This runs again after every key or timer, so the state only changes inside a handler.
 pub fn show(edit state: App) {
   title_line(state.editor.song)
+  summary.show(state.survey)
+  ui.separator()
   ui.canvas((edit frame) => table_view.draw(edit frame, state))
   status_line(state)
   keys.listen(edit state)
+  if state.has_work() and ui.every("work", 1ms) { state.work() }
 }
 
 fn title_line(song: Song) {

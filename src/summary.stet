@@ -1,0 +1,59 @@
+// The lines above the table: when the loops line up, how much was checked, and what gets cut.
+import extra/term_ui as ui
+import ./song { Tempo }
+import ./styles
+import ./survey { Survey }
+import ./timing
+
+pub fn span_text(steps: Int, tempo: Tempo) -> Text {
+  "{steps.with_noun("step")} ({timing.duration(steps, tempo)})"
+}
+
+fn cycle_text(survey: Survey) -> Text {
+  cycle = survey.cycle else return "The loops line up again after more than 9 quintillion steps."
+  "The loops line up every {span_text(cycle, survey.song.tempo)}."
+}
+
+fn coverage_text(survey: Survey) -> Text {
+  checked = span_text(survey.span(), survey.song.tempo)
+  match survey.coverage {
+    :unfinished => "Checking… {checked} so far."
+    :too_long => "Too long to check in full. Checked only the first {checked}."
+    :whole_cycle => {
+      extra = survey.span() - (survey.cycle else panic("a cycle that was checked has a length"))
+      if extra == 0 {
+        return "Checked the whole cycle, which then repeats exactly."
+      }
+
+      "Checked the whole cycle, and {extra.with_noun("step")} more for notes held over its end."
+    }
+  }
+}
+
+// Says what the survey's damage is counted over.
+pub fn scope_text(survey: Survey) -> Str {
+  if survey.coverage is :whole_cycle { "in each cycle" } else { "in the checked span" }
+}
+
+fn damage_text(survey: Survey) -> Text {
+  if not survey.is_finished() { return " " }
+  cuts = survey.damage.cuts()
+  if cuts == 0 and survey.coverage is :whole_cycle { return "No note is ever cut." }
+  if cuts == 0 {
+    return "No note is cut in the checked span. Later ones may be."
+  }
+
+  lost = survey.damage.lost_steps.with_noun("step")
+  "{cuts.with_noun("note is", "notes are")} cut {scope_text(survey)}, losing {lost}."
+}
+
+// These wrap, so that a narrow screen still states the span.
+pub fn show(survey: Survey) {
+  is_partial = survey.coverage is :too_long
+  ui.text(cycle_text(survey))
+  ui.text(coverage_text(survey), style: if is_partial { styles.caution } else { styles.faint })
+  ui.text(
+    damage_text(survey),
+    style: if survey.damage.cuts() > 0 { styles.bad } else { styles.good },
+  )
+}
