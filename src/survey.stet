@@ -15,6 +15,13 @@ pub const default_limit = 1_000_000
 pub type Limit = Size where it > 0
 pub type Coverage = unfinished | whole_cycle | too_long
 
+// The span is divided into about this many stretches.
+const stretch_count = 1000
+
+// A long cycle has too many cuts to keep. So each stretch of it keeps their number, and the
+// synthesizer as it was at the start, from which they can be played again.
+pub data Stretch { synth: Frozen<Synth>, cuts: Int }
+
 pub type Survey {
   pub readonly song: Song,
   pub readonly limit: Limit,
@@ -24,6 +31,8 @@ pub type Survey {
   pub readonly damage: Damage = Damage {},
   // How often each note is cut in the checked span, by column and row.
   pub readonly cuts_by_note: List<List<Int>>,
+  pub readonly stretches: List<Stretch> = [],
+  pub readonly stretch_steps: Size,
   synth: Synth,
   echo: Synth,  // Once a cycle has been played, this follows one cycle behind `synth`.
 }
@@ -38,10 +47,12 @@ pub type Survey {
 fn is_within(cycle: Int?, limit: Limit) -> Bool { cycle is some(steps) and steps <= limit }
 
 pub fn Survey.new(song: Song, limit: Limit = default_limit) -> Survey {
+  cycle = song.cycle()
   Survey {
     song,
     limit,
-    cycle: song.cycle(),
+    cycle,
+    stretch_steps: min(cycle else limit, limit).ceil_div(stretch_count),
     cuts_by_note: song.loops.map(pattern => List.filled(pattern.rows.size, 0)),
     synth: Synth.new(song.voices),
     echo: Synth.new(song.voices),
@@ -65,7 +76,12 @@ fn Survey.play_step(edit self) {
   require @coverage is :unfinished
 
   step = @synth.step
+  if step % @stretch_steps == 0 {
+    @stretches.push(Stretch { synth: Frozen.of(@synth), cuts: 0 })
+  }
+
   for strike in @synth.play_step(@song) {
+    @stretches[@stretches.size - 1].cuts += 1
     @damage.add(Cut { strike, step })
     @cuts_by_note[strike.column][strike.row] += 1
   }
