@@ -1,8 +1,10 @@
 // The state of the interface, and what the player can do to it. It knows nothing of the screen or
 // the disk.
 import ./editor { Editor, Refusal }
+import ./replay
 import ./song { Song }
 import ./survey { Survey }
+import ./synth { Cut }
 
 // How much checking is done between two looks at the keyboard, in the units of `Survey.advance`.
 const slice = 10_000_000
@@ -12,6 +14,9 @@ pub type Notice = news(Text) | problem(Text)
 pub data App {
   editor: Editor,
   survey: Survey,
+  // This stays put when an edit starts the survey again, so it may be beyond the checked span.
+  wanted_step: Size = 0,
+  is_playing: Bool = false,
   notice: Notice? = none,      // This lasts until the next key.
   save_problem: Text? = none,  // This lasts until a save works.
 }
@@ -33,4 +38,47 @@ pub fn App.change(edit self, action: fn(edit Editor) fails Refusal) {
     @survey = Survey.new(@editor.song)
     @work()
   }
+}
+
+// Returns the step that's being looked at, which is always in the checked span.
+pub fn App.playhead(self) -> Size { min(@wanted_step, @survey.span() - 1) }
+
+pub fn App.move_playhead(edit self, steps: Int) {
+  @wanted_step = (@playhead() + steps).clamp(0, @survey.span() - 1)
+}
+
+// At the end of the span, the music goes on from the same point in the cycle, if that was checked.
+pub fn App.play_step(edit self) {
+  next = @playhead() + 1
+  if next < @survey.span() {
+    @wanted_step = next
+  } else if @survey.coverage is :whole_cycle and @survey.cycle is some(cycle) {
+    @wanted_step = next - cycle
+  } else if @survey.is_finished() {
+    @is_playing = false
+  }
+}
+
+// Puts the playhead on a cut, and the cursor on the note that gives way.
+fn App.go_to_cut(edit self, found: Cut?) {
+  cut = found else {
+    @notice = :news("There's no cut in the checked span.")
+    return
+  }
+
+  @wanted_step = cut.step
+  @is_playing = false
+  @editor.select(cut.strike.column, cut.strike.row)
+}
+
+fn App.first_cut_from(self, step: Size) -> Cut? { replay.cuts_from(@survey, step, 1).first() }
+
+// These two go round the ends of the checked span.
+pub fn App.next_cut(edit self) {
+  @go_to_cut(@first_cut_from(@playhead() + 1) else @first_cut_from(0))
+}
+
+pub fn App.previous_cut(edit self) {
+  earlier = replay.last_cut_before(@survey, @playhead())
+  @go_to_cut(earlier else replay.last_cut_before(@survey, @survey.span()))
 }

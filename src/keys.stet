@@ -3,6 +3,7 @@ import extra/term_ui as ui
 import extra/tui { Key, Mods }
 import ./app { App }
 import ./editor as editing { Editor }
+import ./timing
 
 table semitone_of(letter: Char) -> Int? {
   'c'  => 0
@@ -52,6 +53,13 @@ fn edit_table(edit editor: Editor, key: Key, mods: Mods) {
 fn press(edit state: App, key: Key, mods: Mods) {
   match key {
     :char('q') => ui.quit()
+    :char(' ') => state.is_playing = not state.is_playing
+    :char('n') => state.next_cut()
+    :char('p') => state.previous_cut()
+    :char('h') => state.move_playhead(-1)
+    :char('l') => state.move_playhead(1)
+    :char('H') => state.move_playhead(-timing.steps_per_bar)
+    :char('L') => state.move_playhead(timing.steps_per_bar)
     else => state.change((edit editor) => edit_table(edit editor, key, mods))
   }
 }

@@ -16,7 +16,7 @@ test "a note that gets cut is marked in the table" {
   var screen = Screen(song_of(1, [loop_of("a", 4, [(0, 4, 1)]), loop_of("b", 4, [(1, 1, 2)])]))
   text = screen.settle()
   expect text.contains("1 note is cut in each cycle, losing 3 steps.")
-  expect text.contains("C4    4 1×") and text.count("×") == 1
+  expect text.contains("C4    4 1×") and text.cut_text("Voices at").0.count("×") == 1
 }
 
 test "a cycle that's too long is never called clean, and the span is stated" {

@@ -8,7 +8,7 @@ import ./styles
 
 const gutter_width = 5
 const column_width = 12
-const header_height = 2
+const header_height = 1
 
 // Returns the first of `count` things to show, so that `selected` is near the middle of `room`.
 pub fn first_shown(selected: Int, count: Int, room: Int) -> Size {
@@ -51,8 +51,9 @@ pub fn draw(edit frame: Frame, state: App) {
 fn draw_header(edit frame: Frame, x: Int, state: App, column: Size) {
   pattern = state.editor.song.loops[column]
   style = Style { ..styles.of_loop(column), bold: true }
-  frame.put(x, 0, unicode.truncate(pattern.name, column_width - 1), style)
-  frame.put(x, 1, pattern.rows.size.with_noun("step"), styles.faint)
+  size = " {pattern.rows.size}"
+  frame.put(x, 0, unicode.truncate(pattern.name, column_width - 1 - size.size), style)
+  frame.append(size, styles.plain)
 }
 
 fn field_text(note: Note?, field: Field) -> Text {
@@ -67,7 +68,8 @@ fn draw_row(edit frame: Frame, at: (Int, Int), state: App, column: Size, row: Si
   note = state.editor.song.loops[column].rows[row]
   cursor = state.editor.cursor
   style = if note is none { styles.faint } else { styles.of_loop(column) }
-  frame.put(at.0, at.1, "", style)
+  is_at_playhead = state.playhead() % state.editor.song.loops[column].rows.size == row
+  frame.put(at.0 - 1, at.1, if is_at_playhead { "▸" } else { " " }, styles.strong)
   for field in Field.all {
     is_selected = cursor.column == column and cursor.row == row and cursor.field == field
     if field is :priority { frame.append(" ", style) }

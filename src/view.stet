@@ -6,16 +6,24 @@ import ./song { Song }
 import ./styles
 import ./summary
 import ./table_view
+import ./timing
+import ./voices_view
 
 // This runs again after every key or timer, so the state only changes inside a handler.
 pub fn show(edit state: App) {
   title_line(state.editor.song)
   summary.show(state.survey)
-  ui.separator()
-  ui.canvas((edit frame) => table_view.draw(edit frame, state))
+  ui.with_size((_, rows) => {
+    ui.canvas((edit frame) => table_view.draw(edit frame, state))
+    height = min(voices_view.height(state.editor.song), rows * 3 / 5)
+    ui.canvas(height: :fixed(height), (edit frame) => voices_view.draw(edit frame, state))
+  })
+
   status_line(state)
   keys.listen(edit state)
   if state.has_work() and ui.every("work", 1ms) { state.work() }
+  step_time = Duration.from_ms(timing.milliseconds(1, state.editor.song.tempo))
+  if state.is_playing and ui.every("play", step_time) { state.play_step() }
 }
 
 fn title_line(song: Song) {
@@ -31,6 +39,6 @@ fn status_line(state: App) {
   match state.notice {
     some(:news(text)) => ui.text(text, style: styles.good)
     some(:problem(text)) => ui.text(text, style: styles.bad)
-    none => ui.label("a-g note  0-9 value  q quit", style: styles.faint)
+    none => ui.label("a-g note  0-9 value  n next cut  space play  q quit", style: styles.faint)
   }
 }

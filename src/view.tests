@@ -9,16 +9,15 @@ fn screen_after(typed: Str) -> Text {
 
 test "the table has a column for each loop, which ends at its own length" {
   text = screen_after("")
-  expect text.contains("Bass        Pad         Arp")
-  expect text.contains("16 steps    24 steps    7 steps")
-  expect text.contains("   1 A1    3 9   E3   10 2   A4    1 4")
+  expect text.contains("Bass 16     Pad 24      Arp 7")
+  expect text.contains("   1▸A1    3 9  ▸E3   10 2  ▸A4    1 4")
   expect text.lines().any(line => line.starts_with("   8") and line.contains("╰"))
 }
 
 test "a note is typed as a pitch, a length and a priority" {
   var screen = Screen(sample.loops())
   expect screen.press("{down}f+3{right}12{right}4").contains("   2 F#3  12 4")
-  expect ui.highlighted_text(screen.frame()).trim() == "4"
+  expect ui.highlighted_text(screen.frame()).lines()[0].trim() == "4"
   expect not screen.press(".").contains("F#3")
   expect screen.press("u").contains("F#3")
 }
@@ -30,7 +29,7 @@ test "a refusal is shown until the next key" {
 
 test "keys change a loop's length and position, the voices and the tempo" {
   text = screen_after("]]][>vTT")
-  expect text.contains("18 steps    24 steps") and text.contains("   2 A1    3 9")
+  expect text.contains("Bass 18     Pad 24") and text.contains("   2 A1    3 9")
   expect text.contains("Sharing 5 Voices") and text.contains("122 bpm")
 }
 
