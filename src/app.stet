@@ -11,12 +11,16 @@ const slice = 10_000_000
 
 pub type Notice = news(Text) | problem(Text)
 
+// What's shown below the table.
+pub type Pane = voices | cuts | line_ups | hidden
+
 pub data App {
   editor: Editor,
   survey: Survey,
   // This stays put when an edit starts the survey again, so it may be beyond the checked span.
   wanted_step: Size = 0,
   is_playing: Bool = false,
+  pane: Pane = :voices,
   notice: Notice? = none,      // This lasts until the next key.
   save_problem: Text? = none,  // This lasts until a save works.
 }
@@ -39,6 +43,8 @@ pub fn App.change(edit self, action: fn(edit Editor) fails Refusal) {
     @work()
   }
 }
+
+pub fn App.next_pane(edit self) { @pane = Pane.all[(Int(@pane) + 1) % Pane.all.size] }
 
 // Returns the step that's being looked at, which is always in the checked span.
 pub fn App.playhead(self) -> Size { min(@wanted_step, @survey.span() - 1) }

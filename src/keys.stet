@@ -54,6 +54,7 @@ fn press(edit state: App, key: Key, mods: Mods) {
   match key {
     :char('q') => ui.quit()
     :char(' ') => state.is_playing = not state.is_playing
+    :char('i') => state.next_pane()
     :char('n') => state.next_cut()
     :char('p') => state.previous_cut()
     :char('h') => state.move_playhead(-1)

@@ -1,7 +1,9 @@
 // The screen as a whole.
 import extra/term_ui as ui
+import extra/tui { Frame }
 import ./app { App }
 import ./keys
+import ./lists_view
 import ./song { Song }
 import ./styles
 import ./summary
@@ -9,14 +11,18 @@ import ./table_view
 import ./timing
 import ./voices_view
 
+const list_height = 10
+
 // This runs again after every key or timer, so the state only changes inside a handler.
 pub fn show(edit state: App) {
   title_line(state.editor.song)
   summary.show(state.survey)
   ui.with_size((_, rows) => {
     ui.canvas((edit frame) => table_view.draw(edit frame, state))
-    height = min(voices_view.height(state.editor.song), rows * 3 / 5)
-    ui.canvas(height: :fixed(height), (edit frame) => voices_view.draw(edit frame, state))
+    height = min(pane_height(state), rows * 3 / 5)
+    if height > 0 {
+      ui.canvas(height: :fixed(height), (edit frame) => draw_pane(edit frame, state))
+    }
   })
 
   status_line(state)
@@ -24,6 +30,24 @@ pub fn show(edit state: App) {
   if state.has_work() and ui.every("work", 1ms) { state.work() }
   step_time = Duration.from_ms(timing.milliseconds(1, state.editor.song.tempo))
   if state.is_playing and ui.every("play", step_time) { state.play_step() }
+}
+
+fn pane_height(state: App) -> Size {
+  match state.pane {
+    :voices => voices_view.height(state.editor.song)
+    :cuts => list_height
+    :line_ups => max(state.editor.song.loops.size, list_height)
+    :hidden => 0
+  }
+}
+
+fn draw_pane(edit frame: Frame, state: App) {
+  match state.pane {
+    :voices => voices_view.draw(edit frame, state)
+    :cuts => lists_view.draw_cuts(edit frame, state)
+    :line_ups => lists_view.draw_line_ups(edit frame, state)
+    :hidden => {}
+  }
 }
 
 fn title_line(song: Song) {
@@ -39,6 +63,7 @@ fn status_line(state: App) {
   match state.notice {
     some(:news(text)) => ui.text(text, style: styles.good)
     some(:problem(text)) => ui.text(text, style: styles.bad)
-    none => ui.label("a-g note  0-9 value  n next cut  space play  q quit", style: styles.faint)
+    none =>
+      ui.label("a-g note  0-9 value  n next cut  space play  i pane  q quit", style: styles.faint)
   }
 }

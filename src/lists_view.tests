@@ -1,0 +1,28 @@
+import ./helpers { loop_of, song_of }
+import ./sample
+import ./screens { Screen }
+
+test "the cuts are listed from the playhead, with how much of each note was heard" {
+  loops = [loop_of("Pad", 8, [(0, 4, 1), (5, 1, 1)]), loop_of("Bass", 8, [(2, 4, 2)])]
+  var screen = Screen(song_of(1, loops))
+  text = screen.press("i")
+  expect text.contains("Cuts from bar 1.1.1, of 2 in the checked span")
+  expect text.contains("1.1.3      0:00.250  Pad        row 1   C4   priority 1  heard 2 of 4")
+  expect text.contains("1.2.2      0:00.625  Pad        row 6   C4   priority 1  never heard")
+  expect not screen.press("lll").contains("heard 2 of 4")
+  expect screen.press("lll").contains("None from here on.")
+}
+
+test "the line-ups are those of the loop under the cursor" {
+  var screen = Screen(sample.loops())
+  text = screen.press("ii\tLLL")
+  expect text.contains("When Pad lines up with the others")
+  expect text.contains("Bass       every 48 steps (6 s)                 next at bar 7.1.1")
+  expect text.contains("Arp        every 168 steps (21 s)               next at bar 11.3.1")
+}
+
+test "hiding the pane gives its room to the table" {
+  var screen = Screen(sample.loops())
+  expect not screen.press("").contains("G1    2 8") and screen.press("iii").contains("G1    2 8")
+  expect screen.press("i").contains("Voices at")
+}
