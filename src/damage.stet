@@ -15,3 +15,20 @@ pub fn Damage.remove(edit self, cut: Cut) {
   @by_priority[cut.strike.note.priority - 1] -= 1
   @lost_steps -= cut.lost_steps()
 }
+
+// Says whether this is nowhere worse than `before`. Many cuts of low priority can't be traded for
+// more cuts of a high one.
+pub fn Damage.is_within(self, before: Damage) -> Bool {
+  claim result == is_no_worse(self, before)
+
+  @lost_steps <= before.lost_steps and [0, 1, 2, 3, 4, 5, 6, 7, 8].all(lowest => {
+    @by_priority[lowest..].sum() <= before.by_priority[lowest..].sum()
+  })
+}
+
+// No more steps are lost, and no more notes are cut at or above any priority.
+pub spec fn is_no_worse(after: Damage, before: Damage) -> Bool {
+  after.lost_steps <= before.lost_steps and every at in 0..9 {
+    after.by_priority[at..].sum() <= before.by_priority[at..].sum()
+  }
+}

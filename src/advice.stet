@@ -1,0 +1,160 @@
+// Looks for one shift or one shorter note that reduces the damage. Each idea gets a survey of its
+// own, so the numbers that it promises are the ones that the player will see.
+import ./damage { Damage, is_no_worse }
+import ./song { Length, Note, Song, common_period }
+import ./survey { Limit, Survey }
+
+pub type Change = shift(column: Size, steps: Int) | shorten(column: Size, row: Size, length: Length)
+
+// A loop has at most one suggested shift, and a note at most one suggested length.
+pub data Target { column: Size, row: Size? }
+
+pub data Suggestion { change: Change, after: Damage }
+
+pub fn Change.target(self) -> Target {
+  match self {
+    :shift(column, _) => Target { column, row: none }
+    :shorten(column, row, _) => Target { column, row }
+  }
+}
+
+pub fn note_at(song: Song, column: Size, row: Size) -> Note {
+  song.loops[column].rows[row] else panic("only a note is shortened")
+}
+
+pub fn Change.applied_to(self, song: Song) -> Song {
+  match self {
+    :shift(column, steps) => song.with_loop(column, song.loops[column].shifted(steps))
+    :shorten(column, row, length) => {
+      shorter = Note { ..note_at(song, column, row), length }
+      song.with_loop(column, song.loops[column].with_row(row, shorter))
+    }
+  }
+}
+
+// Shifting a loop by a multiple of this only moves the same clashes to another time, because the
+// loops would have reached that arrangement anyway. It's 1 if its length shares no factor with the
+// others.
+fn idle_shift(song: Song, column: Size) -> Int {
+  size = song.loops[column].rows.size
+  var steps = 1
+  for other, pattern in song.loops {
+    if other == column { continue }
+    steps = common_period(steps, size.gcd(pattern.rows.size)) else panic("it divides the size")
+  }
+
+  steps
+}
+
+// Returns the lengths to try, longest first.
+fn shorter_lengths(length: Length) -> List<Length> {
+  var lengths: List<Int> = [length - 1, length - 2, length * 3 / 4], half: Int = length
+  while half > 1 {
+    half = half.ceil_div(2)
+    lengths.push(half)
+  }
+
+  Set.of(lengths.filter_map(shorter => Length.of(shorter))).keys().sorted().reversed()
+}
+
+// The smallest changes to each target come first, and win ties.
+fn ideas_for(song: Song) -> List<Change> {
+  var ideas = List<Change>()
+  for column in 0..song.loops.size {
+    idle = idle_shift(song, column)
+    for steps in 1..=idle / 2 {
+      ideas.push(:shift(column, steps))
+      if steps * 2 < idle { ideas.push(:shift(column, -steps)) }
+    }
+  }
+
+  for column, pattern in song.loops {
+    for row, note in pattern.rows {
+      for length in shorter_lengths(note?.length else continue) {
+        ideas.push(:shorten(column, row, length))
+      }
+    }
+  }
+
+  ideas
+}
+
+// A shorter note has less to lose even if it's cut just as often, which is no gain.
+fn helps(change: Change, after: Damage, before: Damage) -> Bool {
+  after.is_within(before)
+    and (after.cuts() < before.cuts()
+      or (change is :shift(..) and after.lost_steps < before.lost_steps))
+}
+
+// The best has the lowest rank. A shift keeps every note whole, so it wins a tie.
+fn Suggestion.rank(self) -> (Int, Int, Bool) {
+  (@after.cuts(), @after.lost_steps, @change is :shorten(..))
+}
+
+pub type Search {
+  song: Song,
+  limit: Limit,
+  pub readonly before: Damage,
+  pub readonly ideas: List<Change>,
+  pub readonly tried: Size = 0,
+  trial: Survey? = none,                      // The survey of the next idea, once it has begun.
+  pub readonly found: List<Suggestion> = [],  // The best comes first.
+}
+  // A suggestion is nowhere worse, and it cuts fewer notes or loses fewer steps.
+  claim every suggestion in @found {
+    is_no_worse(suggestion.after, @before)
+      and (suggestion.after.by_priority.sum() < @before.by_priority.sum()
+        or suggestion.after.lost_steps < @before.lost_steps)
+  }
+
+pub fn Search.new(survey: Survey) -> Search {
+  require survey.is_finished()
+
+  ideas = if survey.damage.cuts() == 0 { [] } else { ideas_for(survey.song) }
+  Search { song: survey.song, limit: survey.limit, before: survey.damage, ideas }
+}
+
+pub fn Search.is_finished(self) -> Bool { @tried >= @ideas.size }
+
+pub fn Search.find(self, target: Target) -> Size? {
+  @found.find_where(suggestion => suggestion.change.target() == target)
+}
+
+// The shortest note nearly always cuts least, but it's seldom the music that was meant. So a note
+// only loses more than half if nothing gentler has helped.
+fn Search.is_too_harsh(self, change: Change) -> Bool {
+  change is :shorten(column, row, length)
+    and length * 2 < note_at(@song, column, row).length
+    and @find(change.target()) is not none
+}
+
+fn Search.consider(edit self, suggestion: Suggestion) {
+  if not helps(suggestion.change, suggestion.after, @before) { return }
+  if @find(suggestion.change.target()) is some(at) {
+    if @found[at].rank() <= suggestion.rank() { return }
+    _ = @found.remove(at)
+  }
+
+  @found.push(suggestion)
+  @found.sort_by(each => each.rank())
+}
+
+// Goes on until it's finished or has done about this much work, as `Survey.advance` does.
+pub fn Search.advance(edit self, work: Int) {
+  var left = work
+  while left > 0 and not @is_finished() {
+    change = @ideas[@tried]
+    if not @is_too_harsh(change) {
+      var trial = @trial.take() else Survey.new(change.applied_to(@song), @limit)
+      left = trial.advance(left)
+      if not trial.is_finished() {
+        @trial = trial
+        return
+      }
+
+      @consider(Suggestion { change, after: trial.damage })
+    }
+
+    @tried += 1
+  }
+}

@@ -1,0 +1,76 @@
+import ./helpers { loop_of, song_of, surveyed }
+import ./model { SmallSong }
+
+fn suggestions(song: Song, work: Int = 1 << 40) -> List<Suggestion> {
+  var search = Search.new(surveyed(song))
+  while not search.is_finished() { search.advance(work) }
+  search.found
+}
+
+fn changes(song: Song) -> List<Change> { suggestions(song).map(suggestion => suggestion.change) }
+
+// Returns the priority of each note that the model cuts in a distant cycle, highest first, and the
+// steps that they lose. Every small song's cycle divides 60.
+fn distant_cuts(song: Song) -> (List<Int>, Int) {
+  cut = model.hear(song, 180).filter(note => note.cut_at is some(step) and step >= 120)
+  lost = cut.sum(note => note.start + note.length - (note.cut_at else panic("it was cut")))
+  (cut.map(note => note.priority).sorted().reversed(), lost)
+}
+
+test "the smallest shift that does most comes first, and then a shorter note" {
+  song = song_of(1, [loop_of("a", 8, [(0, 4, 1)]), loop_of("b", 8, [(3, 1, 2)])])
+  expect changes(song) == [:shift(0, -1), :shift(1, 1), :shorten(0, 0, 3)]
+}
+
+test "loops whose lengths share no factor aren't shifted, since they meet in every way anyway" {
+  song = song_of(1, [loop_of("a", 5, [(0, 2, 1)]), loop_of("b", 7, [(0, 1, 2)])])
+  expect changes(song) == [:shorten(0, 0, 1)]
+}
+
+test "a note loses more than half only if nothing gentler helps" {
+  blocker = loop_of("a", 17, [(0, 16, 9)])
+  expect changes(song_of(1, [blocker, loop_of("b", 1, [(0, 1, 1)])])) == [:shorten(0, 0, 8)]
+  expect changes(song_of(1, [blocker, loop_of("b", 17, [(4, 1, 1)])])).has(:shorten(0, 0, 4))
+}
+
+test "nothing is suggested if nothing is cut, or if nothing would help" {
+  twin = loop_of("a", 1, [(0, 1, 5)])
+  expect changes(song_of(2, [twin, twin])).is_empty()
+    and changes(song_of(1, [twin, twin])).is_empty()
+}
+
+test "cuts of low priority aren't traded for one of high priority" {
+  before = Damage { by_priority: [50, 0, 0, 0, 0, 0, 1, 0, 0], lost_steps: 51 }
+  expect not Damage { by_priority: [0, 0, 0, 0, 0, 0, 2, 0, 0], lost_steps: 2 }.is_within(before)
+  expect Damage { by_priority: [0, 0, 0, 0, 0, 1, 0, 0, 0], lost_steps: 2 }.is_within(before)
+}
+
+test "in the model, each suggestion does what it promised, and no harm" (small: SmallSong) {
+  song = small.song()
+  (cuts_before, lost_before) = distant_cuts(song)
+  cycles = 60 / (song.cycle() else panic("small loops have a cycle"))
+  for suggestion in suggestions(song, work: 500) {
+    (cuts, lost) = distant_cuts(suggestion.change.applied_to(song))
+    expect cuts.size == suggestion.after.cuts() * cycles
+    expect lost == suggestion.after.lost_steps * cycles
+    expect lost <= lost_before and (cuts.size < cuts_before.size or lost < lost_before)
+    for at, priority in cuts { expect priority <= cuts_before[at] }
+  }
+}
+
+test "no shift that was left untried would have done better" (small: SmallSong) {
+  song = small.song()
+  before = surveyed(song).damage
+  found = suggestions(song)
+  for column, pattern in song.loops {
+    best =
+      found.first_where(suggestion => suggestion.change.target() == Target { column, row: none })
+    kept = best?.after else before
+    for steps in 0..pattern.rows.size {
+      after = surveyed(song.with_loop(column, pattern.shifted(steps))).damage
+      if after.is_within(before) {
+        expect (kept.cuts(), kept.lost_steps) <= (after.cuts(), after.lost_steps)
+      }
+    }
+  }
+}
