@@ -1,5 +1,6 @@
 // The state of the interface, and what the player can do to it. It knows nothing of the screen or
 // the disk.
+import ./advice { Search, Target }
 import ./editor { Editor, Refusal }
 import ./replay
 import ./song { Song }
@@ -21,6 +22,10 @@ pub data App {
   wanted_step: Size = 0,
   is_playing: Bool = false,
   pane: Pane = :voices,
+  is_advising: Bool = false,
+  search: Search? = none,  // This begins once the survey is finished and advice has been asked for.
+  // The list is sorted again as it grows, so this isn't a position. None means the best.
+  chosen: Target? = none,
   notice: Notice? = none,      // This lasts until the next key.
   save_problem: Text? = none,  // This lasts until a save works.
 }
@@ -31,15 +36,24 @@ pub fn App.new(song: Song) -> App {
   state
 }
 
-pub fn App.has_work(self) -> Bool { not @survey.is_finished() }
+pub fn App.has_work(self) -> Bool {
+  not @survey.is_finished()
+    or (@is_advising and not (@search is some(search) and search.is_finished()))
+}
 
-pub fn App.work(edit self) { _ = @survey.advance(slice) }
+pub fn App.work(edit self) {
+  left = @survey.advance(slice)
+  if not @is_advising or not @survey.is_finished() { return }
+  if @search is none { @search = Search.new(@survey) }
+  if edit @search is some(search) { search.advance(left) }
+}
 
 // Every use of the editor comes through here, so the results on the screen are never stale.
 pub fn App.change(edit self, action: fn(edit Editor) fails Refusal) {
   action(edit @editor) catch refusal { @notice = :problem(refusal.message) }
   if @editor.song != @survey.song {
     @survey = Survey.new(@editor.song)
+    (@search, @chosen) = (none, none)
     @work()
   }
 }
@@ -87,4 +101,34 @@ pub fn App.next_cut(edit self) {
 pub fn App.previous_cut(edit self) {
   earlier = replay.last_cut_before(@survey, @playhead())
   @go_to_cut(earlier else replay.last_cut_before(@survey, @survey.span()))
+}
+
+pub fn App.open_advice(edit self) {
+  @is_advising = true
+  @work()
+}
+
+// Returns the position of the selected suggestion, or none if there aren't any.
+pub fn App.suggestion_index(self) -> Size? {
+  search = try @search
+  if search.found.is_empty() { return none }
+  if @chosen is some(target) { search.find(target) } else { 0 }
+}
+
+pub fn App.move_suggestion(edit self, lines: Int) {
+  (some(search), some(at)) = (@search, @suggestion_index()) else return
+  target = search.found[(at + lines).clamp(0, search.found.size - 1)].change.target()
+  @chosen = target
+  @editor.select(target.column, target.row else @editor.cursor.row)
+}
+
+pub fn App.take_suggestion(edit self) {
+  (some(search), some(at)) = (@search, @suggestion_index()) else return
+  change = search.found[at].change
+  @change((edit editing) => {
+    editing.select(change.target().column, change.target().row else editing.cursor.row)
+    editing.replace_song(change.applied_to(editing.song))
+  })
+
+  @notice = :news("Done. Press u to undo it.")
 }

@@ -54,6 +54,7 @@ fn press(edit state: App, key: Key, mods: Mods) {
   match key {
     :char('q') => ui.quit()
     :char(' ') => state.is_playing = not state.is_playing
+    :char('s') => state.open_advice()
     :char('i') => state.next_pane()
     :char('n') => state.next_cut()
     :char('p') => state.previous_cut()
@@ -65,13 +66,29 @@ fn press(edit state: App, key: Key, mods: Mods) {
   }
 }
 
+// While the suggestions are open, they take these keys, and the others work as usual.
+fn press_in_advice(edit state: App, key: Key, mods: Mods) {
+  match key {
+    :up => state.move_suggestion(-1)
+    :down => state.move_suggestion(1)
+    :enter => state.take_suggestion()
+    :escape | :char('s' | 'i') => state.is_advising = false
+    else => press(edit state, key, mods)
+  }
+}
+
 // Keys with Ctrl or Alt are left alone, so that Ctrl-C, Ctrl-L and Ctrl-Z work as usual.
 pub fn listen(edit state: App) {
   ui.on_event(event => {
     :key(key, mods) = event else return false
     if mods is not :plain | :shift { return false }
     state.notice = none
-    press(edit state, key, mods)
+    if state.is_advising {
+      press_in_advice(edit state, key, mods)
+    } else {
+      press(edit state, key, mods)
+    }
+
     true
   })
 }

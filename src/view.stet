@@ -1,6 +1,7 @@
 // The screen as a whole.
 import extra/term_ui as ui
 import extra/tui { Frame }
+import ./advice_view
 import ./app { App }
 import ./keys
 import ./lists_view
@@ -33,6 +34,7 @@ pub fn show(edit state: App) {
 }
 
 fn pane_height(state: App) -> Size {
+  if state.is_advising { return list_height }
   match state.pane {
     :voices => voices_view.height(state.editor.song)
     :cuts => list_height
@@ -42,6 +44,7 @@ fn pane_height(state: App) -> Size {
 }
 
 fn draw_pane(edit frame: Frame, state: App) {
+  if state.is_advising { return advice_view.draw(edit frame, state) }
   match state.pane {
     :voices => voices_view.draw(edit frame, state)
     :cuts => lists_view.draw_cuts(edit frame, state)
@@ -63,7 +66,11 @@ fn status_line(state: App) {
   match state.notice {
     some(:news(text)) => ui.text(text, style: styles.good)
     some(:problem(text)) => ui.text(text, style: styles.bad)
-    none =>
-      ui.label("a-g note  0-9 value  n next cut  space play  i pane  q quit", style: styles.faint)
+    none => ui.label(hint(state), style: styles.faint)
   }
+}
+
+fn hint(state: App) -> Str {
+  if state.is_advising { return "↑↓ choose  Enter take it  u undo  Esc close" }
+  "a-g note  0-9 value  n next cut  s suggest  i pane  q quit"
 }
