@@ -1,11 +1,13 @@
 // The state of the interface, and what the player can do to it. It knows nothing of the screen or
 // the disk.
+import unicode
 import ./advice { Search, Target }
 import ./editor { Editor, Refusal }
 import ./replay
 import ./song { Song }
 import ./survey { Survey }
 import ./synth { Cut }
+import ./timing
 
 // How much checking is done between two looks at the keyboard, in the units of `Survey.advance`.
 const slice = 10_000_000
@@ -14,6 +16,11 @@ pub type Notice = news(Text) | problem(Text)
 
 // What's shown below the table.
 pub type Pane = voices | cuts | line_ups | hidden
+
+pub table Question | title: Str {
+  loop_name        | "New name for this loop"
+  bar              | "Jump to bar"
+}
 
 pub data App {
   editor: Editor,
@@ -26,6 +33,9 @@ pub data App {
   search: Search? = none,  // This begins once the survey is finished and advice has been asked for.
   // The list is sorted again as it grows, so this isn't a position. None means the best.
   chosen: Target? = none,
+  is_showing_keys: Bool = false,
+  question: Question? = none,
+  answer: Text = "",
   notice: Notice? = none,      // This lasts until the next key.
   save_problem: Text? = none,  // This lasts until a save works.
 }
@@ -131,4 +141,26 @@ pub fn App.take_suggestion(edit self) {
   })
 
   @notice = :news("Done. Press u to undo it.")
+}
+
+pub fn App.ask(edit self, question: Question) { (@question, @answer) = (question, "") }
+
+// A blank answer changes nothing.
+pub fn App.submit_answer(edit self) {
+  question = @question.take() else return
+  answer: Text = unicode.trim(@answer)
+  if answer.is_empty() { return }
+  match question {
+    :loop_name => @change((edit editing) => editing.rename(answer))
+    :bar => @jump_to_bar(answer.replace(",", "").to_int())
+  }
+}
+
+fn App.jump_to_bar(edit self, number: Int?) {
+  bars = @survey.span().ceil_div(timing.steps_per_bar)
+  if number is some(bar) and 1 <= bar <= bars {
+    @wanted_step = (bar - 1) * timing.steps_per_bar
+  } else {
+    @notice = :problem("The checked span has bars 1 to {bars.with_commas()}.")
+  }
 }

@@ -55,6 +55,9 @@ fn press(edit state: App, key: Key, mods: Mods) {
     :char('q') => ui.quit()
     :char(' ') => state.is_playing = not state.is_playing
     :char('s') => state.open_advice()
+    :char('?') => state.is_showing_keys = true
+    :char('r') => state.ask(:loop_name)
+    :char('j') => state.ask(:bar)
     :char('i') => state.next_pane()
     :char('n') => state.next_cut()
     :char('p') => state.previous_cut()

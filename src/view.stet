@@ -3,6 +3,7 @@ import extra/term_ui as ui
 import extra/tui { Frame }
 import ./advice_view
 import ./app { App }
+import ./dialogs
 import ./keys
 import ./lists_view
 import ./song { Song }
@@ -28,6 +29,7 @@ pub fn show(edit state: App) {
 
   status_line(state)
   keys.listen(edit state)
+  dialogs.show(edit state)
   if state.has_work() and ui.every("work", 1ms) { state.work() }
   step_time = Duration.from_ms(timing.milliseconds(1, state.editor.song.tempo))
   if state.is_playing and ui.every("play", step_time) { state.play_step() }
@@ -72,5 +74,5 @@ fn status_line(state: App) {
 
 fn hint(state: App) -> Str {
   if state.is_advising { return "↑↓ choose  Enter take it  u undo  Esc close" }
-  "a-g note  0-9 value  n next cut  s suggest  i pane  q quit"
+  "a-g note  0-9 value  n next cut  s suggest  i pane  ? keys  q quit"
 }
