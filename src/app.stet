@@ -3,6 +3,7 @@
 import unicode
 import ./advice { Search, Target }
 import ./editor { Editor, Refusal }
+import ./note_list { Extent }
 import ./replay
 import ./song { Song }
 import ./survey { Survey }
@@ -33,6 +34,8 @@ pub data App {
   search: Search? = none,  // This begins once the survey is finished and advice has been asked for.
   // The list is sorted again as it grows, so this isn't a position. None means the best.
   chosen: Target? = none,
+  // The note lists that have been asked for. They're saved once the survey is finished.
+  wanted_lists: List<Extent> = [],
   is_showing_keys: Bool = false,
   question: Question? = none,
   answer: Text = "",
@@ -163,4 +166,9 @@ fn App.jump_to_bar(edit self, number: Int?) {
   } else {
     @notice = :problem("The checked span has bars 1 to {bars.with_commas()}.")
   }
+}
+
+pub fn App.ask_for_list(edit self, extent: Extent) {
+  @wanted_lists.push_unique(extent)
+  @notice = :news("Saving the note list…")
 }

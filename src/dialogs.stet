@@ -21,6 +21,7 @@ const key_list: List<(Text, Text)> = [
   ("Space", "play, in silence, or stop"),
   ("i", "show the voices, the cuts, the line-ups or only the table"),
   ("s", "suggest shifts and shorter notes"),
+  ("w W", "save a note list of the checked span, or of 16 bars here"),
   ("q", "quit. The table is saved as you go"),
 ]
 

@@ -11,6 +11,7 @@ import ./app { App }
 import ./piece
 import ./sample
 import ./song { Song }
+import ./timing
 import ./view
 
 // Finds the moments when loops of unequal length run a synthesizer out of voices.
@@ -47,6 +48,25 @@ fn autosave(folder: Path, edit state: State) {
   }
 }
 
+fn save_lists(folder: Path, edit app: App) {
+  for extent in replace(edit app.wanted_lists, []) {
+    while not app.survey.is_finished() { app.work() }
+    passage = extent.passage(app.survey)
+    notes = piece.save_note_list(folder, app.survey, passage).with_noun("note")
+    (first, last) = (timing.position(passage.from), timing.position(passage.to - 1))
+    app.notice = :news("Saved {notes}, from bar {first} to {last}, in {passage.file_name}.")
+  }
+}
+
+// The timer lets the screen say that it's saving first, since a long list takes a moment.
+fn save_lists_when_ready(folder: Path, edit app: App) {
+  if not app.wanted_lists.is_empty() and app.survey.is_finished() and ui.after("lists", 1ms) {
+    save_lists(folder, edit app) catch e {
+      app.notice = :problem("The note list wasn't saved: {e}")
+    }
+  }
+}
+
 // Takes over the terminal, runs the view until it ends, and then puts the terminal back.
 fn run_on_screen(folder: Path, edit state: State) -> ui.Ending {
   options = ui.Options { uses_mouse: false, uses_alt: false }
@@ -54,6 +74,7 @@ fn run_on_screen(folder: Path, edit state: State) -> ui.Ending {
     ui.run(edit state, options, (edit draft, edit provider) => with ui.View = edit provider {
       view.show(edit draft.app)
       autosave(folder, edit draft)
+      save_lists_when_ready(folder, edit draft.app)
     })
   })
 
@@ -86,6 +107,10 @@ fn run(folder: Path, starting_song: Song) -> ui.Ending {
   save_changes(folder, edit state) catch e {
     Console.print(piece.table_text(state.app.editor.song))
     fail Failure { message: "can't save the table, so it's printed above: {e}" }
+  }
+
+  save_lists(folder, edit state.app) catch e {
+    fail Failure { message: "can't save the note list: {e}" }
   }
 
   ending

@@ -46,6 +46,26 @@ test "a table that can't be saved is printed at the end" {
   expect Stdout.out.contains("Not saved") and Stdout.out.contains(`"pitch": 71`)
 }
 
+test "w saves the note list, even if the program ends at once" {
+  run_as_written()
+  Stdin.after(1s, "cW")
+  Stdin.after(2s, "dwq")
+  expect main() == 0 and Stdout.out.contains("notes-bar-1.csv")
+  expect io.read_text("set/notes-bar-1.csv").contains(",C4,")
+  expect io.read_text("set/notes.csv").contains("0:00.000,0,250,1,1,1,Loop 1,1,D4,62,5,1,2,2,whole")
+}
+
+test "a note list that can't be saved is reported, and the next one is tried" {
+  run_as_written()
+  Fs.denied = ["set/notes.csv"]
+  Stdin.after(1s, "cw")
+  Stdin.after(2s, "W")
+  Stdin.after(3s, "wq")
+  expect main() == 1 and Stdout.out.contains("The note list wasn't saved")
+  expect Stdout.out.contains("notes-bar-1.csv") and first_saved_pitch() == 60
+  expect Log.lines.any(line => line.contains("can't save the note list"))
+}
+
 test "a file that isn't a valid table is left alone" {
   run_as_written()
   contents = each(

@@ -1,7 +1,9 @@
-// A piece's folder, which holds its table.
+// A piece's folder, which holds its table and its note lists.
 import io
 import json
+import ./note_list { Passage }
 import ./song { Song }
+import ./survey { Survey }
 
 // Returns none if no table has been saved there.
 pub fn load_table(folder: Path) -> Song? {
@@ -13,4 +15,11 @@ pub fn table_text(song: Song) -> Text { json.pretty(json.encode(song)) }
 
 pub fn save_table(folder: Path, song: Song) {
   io.save("{folder}/table.json", "{table_text(song)}\n")
+}
+
+// Returns how many notes it listed.
+pub fn save_note_list(folder: Path, survey: Survey, passage: Passage) -> Int {
+  var count = 0
+  io.save_with("{folder}/{passage.file_name}", add => count = note_list.write(survey, passage, add))
+  count
 }

@@ -14,8 +14,13 @@ pub fn milliseconds(step: Size, tempo: Tempo) -> Int {
 }
 
 // As on a sequencer, this is the bar, the beat and the step, each counted from 1.
+pub fn bar_beat_step(step: Size) -> (Int, Int, Int) {
+  (step / steps_per_bar + 1, step % steps_per_bar / steps_per_beat + 1, step % steps_per_beat + 1)
+}
+
 pub fn position(step: Size) -> Text {
-  "{step / steps_per_bar + 1}.{step % steps_per_bar / steps_per_beat + 1}.{step % steps_per_beat + 1}"
+  (bar, beat, sixteenth) = bar_beat_step(step)
+  "{bar}.{beat}.{sixteenth}"
 }
 
 // Returns a time such as 0:01.250 or 2:16:30.000.
