@@ -1,4 +1,5 @@
 import ./helpers { loop_of, song_of }
+import ./model { SmallSong }
 import ./sample
 import ./screens { Screen, down, right, up }
 
@@ -38,4 +39,30 @@ test "the table scrolls to keep the cursor in view" {
   expect screen.press("").contains("›") and not screen.press("").contains("L8")
   text = screen.press("\x1b[Z{up}")
   expect text.contains("L8") and text.contains("‹") and text.contains(" 100 C4   77 3")
+}
+
+type Width = Int where 1 <= it <= 100
+type Height = Int where 1 <= it <= 30
+
+const special_keys = ["\x1b[A", "\x1b[B", "\x1b[C", "\x1b[D", "\x1b[H", "\x1b[F", "\x1b[5~", "\x1b"]
+const letters = "\t\r abg0159+-.[]<>NXvVtTuUnphlHLjris?wW"
+
+test "no keys crash it on a screen of any size" (
+  small: SmallSong,
+  size: (Width, Height),
+  choices: [u8; 30],
+) {
+  var screen = Screen(small.song(), size)
+  for choice in choices {
+    at = choice % (special_keys.size + letters.size)
+    _ = screen.press(
+      if at < special_keys.size {
+        special_keys[at]
+      } else {
+        "{Char(letters[at - special_keys.size])}"
+      }
+    )
+    screen.session.advance(125ms)
+    expect screen.state.survey.song == screen.state.editor.song
+  }
 }
