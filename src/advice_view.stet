@@ -3,13 +3,16 @@ import unicode
 import extra/tui { Frame, Style }
 import ./advice { Change, Search }
 import ./app { App }
+import ./damage { Damage }
 import ./song { Song, pitch_name }
 import ./styles
 import ./summary
 import ./table_view
 
 const name_width = 10
-const change_width = 42
+const change_width = 44
+const figure_width = 16
+const header_height = 3
 
 pub fn change_text(change: Change, song: Song) -> Text {
   name = unicode.truncate(song.loops[change.target().column].name, name_width)
@@ -44,24 +47,29 @@ pub fn draw(edit frame: Frame, state: App) {
   )
   selected = state.suggestion_index() else return frame.put(1, 1, empty_text(search), styles.faint)
 
-  room = max(frame.rows - 1, 1)
+  frame.put(change_width, 1, figures("notes cut", "steps lost"), styles.faint)
+  draw_line(edit frame, 2, "As it is now", styles.plain, search.before)
+
+  room = max(frame.rows - header_height, 1)
   first = table_view.first_shown(selected, search.found.size, room)
   for line, suggestion in search.found[first..].first_items(room) {
-    (before, after) = (search.before, suggestion.after)
-    style = Style {
-      ..styles.of_loop(suggestion.change.target().column),
-      reverse: first + line == selected,
-    }
-
-    frame.put(1, line + 1, change_text(suggestion.change, state.editor.song), style)
-    frame.put(
-      change_width,
-      line + 1,
-      "cuts {before.cuts()} → {after.cuts()}".pad_end(14),
-      styles.strong,
-    )
-    frame.append("  steps lost {before.lost_steps} → {after.lost_steps}", styles.faint)
+    text = change_text(suggestion.change, state.editor.song)
+    color = styles.of_loop(suggestion.change.target().column)
+    style = if first + line == selected { styles.marked(color) } else { color }
+    draw_line(edit frame, header_height + line, text, style, suggestion.after)
   }
 
-  if first + room < search.found.size { frame.put(frame.columns - 1, room, "…", styles.strong) }
+  if first + room < search.found.size {
+    frame.put(frame.columns - 1, frame.rows - 1, "…", styles.strong)
+  }
+}
+
+fn figures(cuts: Str, lost_steps: Str) -> Text {
+  cuts.pad_start(figure_width) + lost_steps.pad_start(figure_width)
+}
+
+fn draw_line(edit frame: Frame, y: Int, text: Str, style: Style, damage: Damage) {
+  frame.put(1, y, text, style)
+  amounts = figures(damage.cuts().with_commas(), damage.lost_steps.with_commas())
+  frame.put(change_width, y, amounts, styles.plain)
 }

@@ -1,6 +1,12 @@
 import ./helpers { loop_of, song_of }
 import ./screens { Screen, down, escape }
 
+// Returns the notes cut and the steps lost, from the line that has this text.
+fn figures_of(screen_text: Str, text: Str) -> Text {
+  line = screen_text.lines().first_where(line => line.contains(text)) else return "no such line"
+  line.words().list().last_items(2).join(" ")
+}
+
 fn clash() -> Screen {
   Screen(song_of(1, [loop_of("Pad", 8, [(0, 4, 1)]), loop_of("Bass", 8, [(3, 1, 2)])]))
 }
@@ -9,7 +15,8 @@ test "a suggestion is chosen, taken and undone" {
   var screen = clash()
   text = screen.press("s")
   expect text.contains("Shift Pad 1 step earlier") and text.contains("Shift Bass 1 step later")
-  expect text.contains("Shorten Pad row 1 C4, 4 → 3") and text.contains("cuts 1 → 0")
+  expect figures_of(text, "As it is now") == "1 1"
+  expect figures_of(text, "Shorten Pad row 1 C4, 4 → 3") == "0 0"
 
   taken = screen.press("{down}{down}{down}\r")
   expect taken.contains("C4    3 1") and taken.contains("No note is ever cut.")
@@ -29,7 +36,8 @@ test "on a long cycle, the best suggestion is found in slices and keeps its prom
   loops = [loop_of("Pad", 998, [(0, 3, 1)]), loop_of("Bass", 994, [(0, 1, 2)])]
   var screen = Screen(song_of(1, loops))
   expect screen.press("s").contains("Suggestions") and screen.state.has_work()
-  expect screen.settle().contains("Shift Pad 1 step later                   cuts 2 → 1")
+  text = screen.settle()
+  expect figures_of(text, "As it is now") == "2 4" and figures_of(text, "Pad 1 step later") == "1 2"
   _ = screen.press("\r")
   expect screen.settle().contains("1 note is cut in each cycle")
 }

@@ -1,5 +1,6 @@
 // The lines above the table: when the loops line up, how much was checked, and what gets cut.
 import extra/term_ui as ui
+import ./replay
 import ./song { Tempo }
 import ./styles
 import ./survey { Survey }
@@ -44,7 +45,9 @@ fn damage_text(survey: Survey) -> Text {
   }
 
   lost = survey.damage.lost_steps.with_noun("step")
-  "{cuts.with_noun("note is", "notes are")} cut {scope_text(survey)}, losing {lost}."
+  first = replay.cuts_from(survey, 0, 1).first() else panic("the survey counted a cut")
+  counted = "{cuts.with_noun("note is", "notes are")} cut {scope_text(survey)}, losing {lost}."
+  "{counted} The first is at {timing.clock(first.step, survey.song.tempo)}."
 }
 
 // These wrap, so that a narrow screen still states the span.

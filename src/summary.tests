@@ -7,7 +7,9 @@ test "the cycle and its cuts are shown, and follow each edit" {
   text = screen.settle()
   expect text.contains("The loops line up every 65,520 steps (2:16:30).")
   expect text.contains("Checked the whole cycle, and 1 step more for notes held over its end.")
-  expect text.contains("16 notes are cut in each cycle")
+  expect text.contains(
+    "16 notes are cut in each cycle, losing 16 steps. The first is at 12:42.000."
+  )
   _ = screen.press("V")
   expect screen.settle().contains("No note is ever cut.")
 }

@@ -6,7 +6,6 @@ import ./editor { Field }
 import ./song { Note }
 import ./styles
 
-const gutter_width = 5
 const column_width = 12
 const header_height = 1
 
@@ -18,9 +17,10 @@ pub fn first_shown(selected: Int, count: Int, room: Int) -> Size {
 pub fn draw(edit frame: Frame, state: App) {
   loops = state.editor.song.loops
   cursor = state.editor.cursor
-  columns = max((frame.columns - gutter_width) / column_width, 1)
   rows = max(frame.rows - header_height, 1)
   longest = loops.map(pattern => pattern.rows.size).max() else panic("a song has a loop")
+  gutter_width = max("{longest}".size + 1, 5)
+  columns = max((frame.columns - gutter_width) / column_width, 1)
   first_column = first_shown(cursor.column, loops.size, columns)
   first_row = first_shown(cursor.row, longest, rows)
   end_column = min(first_column + columns, loops.size)

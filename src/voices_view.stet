@@ -9,7 +9,7 @@ import ./table_view
 import ./timing
 
 const gutter_width = 5
-const step_width = 3
+const step_width = 4
 const other_rows = 4  // The heading, the ruler, the cuts and the map.
 const map_levels = ["▂", "▃", "▄", "▅", "▆", "▇", "█"]
 
@@ -37,18 +37,14 @@ pub fn draw(edit frame: Frame, state: App) {
     frame.put(x_of(playhead, from), 2 + lane, "┊", styles.faint)
   }
 
-  frame.put(1, 2 + lanes, "cut", styles.faint)
-  for note in replay.notes_between(survey, from, to) {
+  notes = replay.notes_between(survey, from, to)
+  for note in notes {
     if note.voice is some(voice) and voice < lanes {
       draw_note(edit frame, 2 + voice, note, from, to)
     }
-
-    if note.cut_at is some(step) and step < to {
-      name = song.pitch_name(note.strike.note.pitch)
-      frame.put(x_of(step, from), 2 + lanes, name.pad_end(step_width), styles.bad)
-    }
   }
 
+  draw_cuts(edit frame, 2 + lanes, notes, from, to)
   draw_map(edit frame, 3 + lanes, survey, playhead)
 }
 
@@ -73,11 +69,25 @@ fn draw_note(edit frame: Frame, y: Int, note: Played, from: Size, to: Size) {
   if steps == 0 { return }
 
   style = styles.of_loop(note.strike.column)
-  name = song.pitch_name(note.strike.note.pitch).first_bytes(steps * step_width)
+  name = song.pitch_name(note.strike.note.pitch)
   frame.put(x_of(start, from), y, "━".repeat(steps * step_width - 1), style)
   frame.put(x_of(start, from), y, name, Style { ..style, bold: true })
   if note.cut_at is some(step) and step <= to {
     frame.put(x_of(step, from) - 1, y, "×", styles.bad)
+  }
+}
+
+// Names the note that's cut on each step, or counts them if there are several.
+fn draw_cuts(edit frame: Frame, y: Int, notes: [Played], from: Size, to: Size) {
+  frame.put(1, y, "cut", styles.faint)
+  for step in from..to {
+    text = match notes.filter(note => note.cut_at == step) {
+      [] => continue
+      [only] => song.pitch_name(only.strike.note.pitch)
+      several => "×{several.size}"
+    }
+
+    frame.put(x_of(step, from), y, text, styles.bad)
   }
 }
 

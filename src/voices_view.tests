@@ -9,8 +9,14 @@ fn clash() -> Screen {
 test "a lane shows a note until it's cut, and then the note that took its voice" {
   var screen = clash()
   text = screen.settle()
-  expect text.contains("   1 C4━━━×C4━━━\n")
-  expect text.contains(" cut       C4\n") and text.contains(" all ··█·····\n")
+  expect text.contains("   1 C4━━━━━×C4━━━━━\n")
+  expect text.contains(" cut         C4\n") and text.contains(" all ··█·····\n")
+}
+
+test "several cuts on one step are counted" {
+  triplet = loop_of("a", 2, [(1, 1, 1)])
+  var screen = Screen(song_of(1, [triplet, triplet, triplet]))
+  expect screen.settle().contains(" cut     ×2\n")
 }
 
 test "n and p go to the distant cuts, and select the note that gives way" {
