@@ -42,6 +42,13 @@ fn save_changes(folder: Path, edit state: State) {
   state.app.save_problem = none
 }
 
+fn save_or_print(folder: Path, edit state: State) {
+  save_changes(folder, edit state) catch e {
+    Console.print(piece.table_text(state.app.editor.song))
+    fail Failure { message: "can't save the table, so it's printed above: {e}" }
+  }
+}
+
 fn autosave(folder: Path, edit state: State) {
   if state.saved != state.app.editor.song and ui.every("save", save_interval) {
     save_changes(folder, edit state) catch e { state.app.save_problem = "{e}" }
@@ -99,16 +106,14 @@ fn run(folder: Path, starting_song: Song) -> ui.Ending {
     fail Failure { message: "can't read table.json: {e}" }
   }
 
-  var state = State { app: App.new(saved else starting_song), saved }
+  opened = saved else starting_song
+  var state = State { app: App.new(opened), saved }
   ending = run_on_screen(folder, edit state) catch e {
+    if state.app.editor.song != opened { save_or_print(folder, edit state) }
     fail Failure { message: "can't use the terminal: {e}" }
   }
 
-  save_changes(folder, edit state) catch e {
-    Console.print(piece.table_text(state.app.editor.song))
-    fail Failure { message: "can't save the table, so it's printed above: {e}" }
-  }
-
+  save_or_print(folder, edit state)
   save_lists(folder, edit state.app) catch e {
     fail Failure { message: "can't save the note list: {e}" }
   }

@@ -46,6 +46,32 @@ test "a table that can't be saved is printed at the end" {
   expect Stdout.out.contains("Not saved") and Stdout.out.contains(`"pitch": 71`)
 }
 
+test "a power cut during a save leaves the old table or the new one" {
+  run_as_written()
+  Stdin.after(1s, "cq")
+  expect main() == 0
+
+  Disk.power_loss_after = each(0..12)
+  Stdin.after(1s, "dq")
+  is_saved = main() == 0
+  Disk.restart(each(0..4))
+  expect first_saved_pitch() == 62 or (not is_saved and first_saved_pitch() == 60)
+}
+
+test "after a save fails at any point, the next one puts the file right, even after an undo" {
+  io.make_folders("set")
+  var state = State { app: App.new(sample.blank()), saved: none }
+  save_changes("set", edit state)
+
+  state.app.change((edit editing) => editing.type_letter(2))
+  Fs.failing_changes = [each(0..6)]
+  save_changes("set", edit state) catch _ {}
+  Fs.failing_changes = []
+  if each(true, false) { state.app.change((edit editing) => editing.undo()) }
+  save_changes("set", edit state)
+  expect piece.load_table("set") == state.app.editor.song
+}
+
 test "w saves the note list, even if the program ends at once" {
   run_as_written()
   Stdin.after(1s, "cW")

@@ -44,7 +44,7 @@ pub type Survey {
   // It only gives up on a cycle that's over the limit, and then it has played up to the limit.
   claim if @coverage is :too_long { @synth.step >= @limit and not is_within(@cycle, @limit) }
 
-fn is_within(cycle: Int?, limit: Limit) -> Bool { cycle is some(steps) and steps <= limit }
+spec fn is_within(cycle: Int?, limit: Int) -> Bool { cycle is some(steps) and steps <= limit }
 
 pub fn Survey.new(song: Song, limit: Limit = default_limit) -> Survey {
   cycle = song.cycle()

@@ -60,6 +60,18 @@ test "every cut after the checked span repeats the one a cycle before" (small: S
     == moved.filter(cut => survey.span() <= cut.0 < 250)
 }
 
+test "each note's cuts are counted, and a clean cycle means no cut at all" (small: SmallSong) {
+  survey = surveyed(small.song())
+  var counts = survey.song.loops.map(pattern => List.filled(pattern.rows.size, 0))
+  for note in model.hear(survey.song, survey.span()) {
+    if note.cut_at is not none { counts[note.column][note.row] += 1 }
+  }
+
+  expect survey.cuts_by_note == counts
+  expect (survey.damage.cuts() == 0)
+    == model.hear(survey.song, 250).all(note => note.cut_at is none)
+}
+
 test "if the cycle is too long, the damage is that of the span" (small: SmallSong) {
   song = Song { ..small.song(), loops: small.song().loops + [loop_of("long", 101, [])] }
   survey = surveyed(song, 100)

@@ -1,0 +1,93 @@
+#!/usr/bin/env python3
+"""Runs the built program, PROGRAM, on a cycle that's too long to check.
+
+It compares the note list for all million steps with a synthesizer of its own, and then closes the
+terminal just after an edit.
+"""
+import csv
+import fcntl
+import json
+import os
+import pty
+import select
+import struct
+import termios
+import time
+
+SPAN = 1_000_000
+VOICES = 6
+STEP_MS = 125
+LONGEST_NOTE = 14
+
+loops = [
+    {
+        "name": f"L{size}",
+        "rows": [
+            {"pitch": 40 + row, "length": 1 + (row + size) % LONGEST_NOTE, "priority": 1 + row % 3}
+            if row % 9 == 0
+            else None
+            for row in range(size)
+        ],
+    }
+    for size in [16, 17, 19, 23, 29]
+]
+
+
+def expected_notes():
+    """Returns the start, the stop and the loop of each note that starts in the span."""
+    notes, sounding = [], []
+    for step in range(SPAN + LONGEST_NOTE):
+        sounding = [held for held in sounding if held[2][1] > step]
+        for loop in loops:
+            if note := loop["rows"][step % len(loop["rows"])]:
+                notes.append([step, step + note["length"], loop["name"]])
+                sounding.append((note["priority"], len(notes), notes[-1]))
+        sounding.sort()
+        while len(sounding) > VOICES:
+            sounding.pop(0)[2][1] = step
+    return [note for note in notes if note[0] < SPAN]
+
+
+def wait_for(terminal, text):
+    output, deadline = b"", time.monotonic() + 60
+    while text.encode() not in output:
+        assert time.monotonic() < deadline, f"it didn't show {text}, but {output[-2000:]}"
+        if select.select([terminal], [], [], 0.5)[0]:
+            output += os.read(terminal, 65536)
+        else:
+            os.write(terminal, b"\x0c")  # Ctrl-L draws whole lines, and not just what changed.
+
+
+os.mkdir("set")
+with open("set/table.json", "w") as file:
+    json.dump({"voices": VOICES, "loops": loops}, file)
+
+pid, terminal = pty.fork()
+if pid == 0:
+    fcntl.ioctl(0, termios.TIOCSWINSZ, struct.pack("HHHH", 24, 100, 0, 0))
+    os.execve(os.environ["PROGRAM"], ["sixvoices", "set"], {"TERM": "xterm-256color"})
+
+try:
+    wait_for(terminal, "Checked only the first 1,000,000 steps")
+    os.write(terminal, b"w")
+    wait_for(terminal, "in notes.csv.")
+    os.write(terminal, b"5")
+    wait_for(terminal, "E5")
+finally:
+    os.close(terminal)
+    os.waitpid(pid, 0)
+
+with open("set/table.json") as file:
+    assert json.load(file)["loops"][0]["rows"][0]["pitch"] == 76, "the last edit was lost"
+
+cuts, free_from = 0, {str(voice + 1): 0 for voice in range(VOICES)}
+with open("set/notes.csv", newline="") as file:
+    for row, (start, stop, name) in zip(csv.DictReader(file), expected_notes(), strict=True):
+        listed = (int(row["start_ms"]), int(row["end_ms"]), row["loop"])
+        assert listed == (start * STEP_MS, stop * STEP_MS, name), row
+        cuts += row["outcome"] != "whole"
+        if stop > start:
+            assert free_from[row["voice"]] <= start, row
+            free_from[row["voice"]] = stop
+
+assert cuts > 1000, f"only {cuts} cuts were tried"
