@@ -18,3 +18,27 @@
 5. A suggestion never makes things worse, and taking it gives the numbers that it promised.
 6. The note list for rehearsal says what the synthesizer would really play, and when.
 7. My table isn't lost: not by quitting, not by a failed save, and not to another copy of the program.
+
+## Other rules that a player would notice
+- All loops start on step 1 of bar 1, in four-four time. A loop of only rests counts in the cycle.
+- A note that ends frees its voice for that same step. A repeated pitch takes a second voice.
+- A new note takes the lowest free voice. A note that was cut doesn't come back.
+- Pitches go from C-1 to G9, lengths from 1 to 999 steps, priorities from 1 to 9 (9 is the highest),
+  voices from 1 to 64 and the tempo from 20 to 300. Loops have no limit on their number or length.
+- The damage "in each cycle" is that of a cycle once the music repeats. The checked span starts in
+  silence and can be longer, so its list of cuts can have a different count.
+- After the checked span the same notes are cut, but they may be in other voices.
+- A suggestion is one change. A loop gets at most one shift, and a note one new length.
+- Shifts that would only move the same clashes to another time aren't suggested. So a loop whose
+  length shares no factor with the others is never shifted.
+- The lengths that are tried are one and two steps less, three quarters, and then repeated halves. A
+  note loses more than half only if nothing gentler helps, and a shorter note has to save a cut.
+- If the cycle is too long, suggestions are judged on the checked span alone.
+- A note list follows its last notes to their ends as if the loops went on, so it may show a cut just
+  after its span. A list of 16 bars begins with the notes that are held into them.
+- Saving a note list replaces the earlier one of that name without asking.
+- The table is saved within half a second of an edit, and at the end. If that last save fails, the
+  table is printed and the exit code is 1. Undo doesn't outlast the program.
+- A piece can be open in only one copy of the program. A table.json that can't be read is left
+  alone, and the program doesn't start. One that's changed by hand while it's open is saved over at
+  the next edit.
