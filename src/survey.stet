@@ -36,7 +36,7 @@ pub type Survey {
   synth: Synth,
   echo: Synth,  // Once a cycle has been played, this follows one cycle behind `synth`.
 }
-  claim @cycle == @song.cycle()
+  claim @cycle == @song.cycle() and @synth.voices.size == @song.voices
 
   // It only says that it covered the cycle if it played all of it.
   claim if @coverage is :whole_cycle { @cycle is some(steps) and steps <= @synth.step }

@@ -28,6 +28,8 @@ spec fn outranks(kept: Strike, cut: Strike) -> Bool {
     or (kept.note.priority == cut.note.priority and is_older(cut, kept))
 }
 
+spec fn lasts_into(strike: Strike, step: Int) -> Bool { step - strike.start < strike.note.length }
+
 // No note is in two voices.
 spec fn are_distinct(voices: [Strike?]) -> Bool {
   every i in 0..voices.size {
@@ -129,7 +131,7 @@ pub fn Synth.play_step(edit self, song: Song) -> List<Strike> {
 
   // Otherwise a held note stays in its voice until it ends, whichever loops start again.
   claim every at in 0..@voices.size {
-    if (old @voices)[at] is some(held) and held.end() > old @step {
+    if (old @voices)[at] is some(held) and lasts_into(held, old @step) {
       @voices[at] == held or result.has(held)
     }
   }
@@ -140,7 +142,7 @@ pub fn Synth.play_step(edit self, song: Song) -> List<Strike> {
   }
 
   claim every voice in @voices {
-    if voice is some(strike) { strike.end() > old @step }
+    if voice is some(strike) { lasts_into(strike, old @step) }
   }
 
   for edit voice in @voices {
