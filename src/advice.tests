@@ -1,5 +1,5 @@
 import ./helpers { loop_of, song_of, surveyed }
-import ./model { SmallSong }
+import ./model { Drawn }
 
 fn suggestions(song: Song, work: Int = 1 << 40) -> List<Suggestion> {
   var search = Search.new(surveyed(song))
@@ -10,9 +10,10 @@ fn suggestions(song: Song, work: Int = 1 << 40) -> List<Suggestion> {
 fn changes(song: Song) -> List<Change> { suggestions(song).map(suggestion => suggestion.change) }
 
 // Returns the priority of each note that the model cuts in a distant cycle, highest first, and the
-// steps that they lose. Every small song's cycle divides 60.
+// steps that they lose. The cycle is the one that all drawn songs have in common.
 fn distant_cuts(song: Song) -> (List<Int>, Int) {
-  cut = model.hear(song, 180).filter(note => note.cut_at is some(step) and step >= 120)
+  cut = model.hear(song, model.settled + model.common_cycle)
+    .filter(note => note.cut_at is some(step) and step >= model.settled)
   lost = cut.sum(note => note.start + note.length - (note.cut_at else panic("it was cut")))
   (cut.map(note => note.priority).sorted().reversed(), lost)
 }
@@ -45,10 +46,10 @@ test "cuts of low priority aren't traded for one of high priority" {
   expect Damage { by_priority: [0, 0, 0, 0, 0, 1, 0, 0, 0], lost_steps: 2 }.is_within(before)
 }
 
-test "in the model, each suggestion does what it promised, and no harm" (small: SmallSong) {
-  song = small.song()
+test "in the model, each suggestion does what it promised, and no harm" (drawn: Drawn) {
+  song = drawn.song()
   (cuts_before, lost_before) = distant_cuts(song)
-  cycles = 60 / (song.cycle() else panic("small loops have a cycle"))
+  cycles = model.common_cycle / (song.cycle() else panic("drawn loops have a cycle"))
   for suggestion in suggestions(song, work: 500) {
     (cuts, lost) = distant_cuts(suggestion.change.applied_to(song))
     expect cuts.size == suggestion.after.cuts() * cycles
@@ -58,8 +59,8 @@ test "in the model, each suggestion does what it promised, and no harm" (small: 
   }
 }
 
-test "no shift that was left untried would have done better" (small: SmallSong) {
-  song = small.song()
+test "no shift that was left untried would have done better" (drawn: Drawn) {
+  song = drawn.song()
   before = surveyed(song).damage
   found = suggestions(song)
   for column, pattern in song.loops {

@@ -11,6 +11,10 @@ pub fn loop_of(name: Str, size: Size, notes: [(Size, Length, Priority)]) -> Loop
 
 pub fn song_of(voices: VoiceCount, loops: [Loop]) -> Song { Song { voices, loops } }
 
+pub fn with_loop_added(song: Song, added: Loop) -> Song {
+  Song { ..song, loops: song.loops + [added] }
+}
+
 pub fn surveyed(song: Song, limit: Limit = survey.default_limit) -> Survey {
   var finished = Survey.new(song, limit)
   _ = finished.advance(Int.max_value())

@@ -1,5 +1,6 @@
-// A slow, plain synthesizer that's written from SPEC.md, and small songs to try it on. It calls
-// none of the program's code.
+// A slow, plain synthesizer that's written from SPEC.md, and songs to try it on. It calls none of
+// the program's code.
+import random
 import ./song { Loop, Note, Song }
 
 pub data Heard {
@@ -33,13 +34,13 @@ pub fn hear(song: Song, steps: Int) -> List<Heard> {
 }
 
 // Few voices and priorities make cuts and ties common, and notes often outlast their loops.
-pub type Few = Int where 1 <= it <= 3
-pub type SmallLength = Int where 1 <= it <= 9
-pub type SmallSize = Int where 1 <= it <= 6
-pub data SmallLoop { size: SmallSize, rows: [(SmallLength, Few)?; 6] }
-pub data SmallSong { voices: Few, loops: [SmallLoop; 3] }
+type Few = Int where 1 <= it <= 3
+type SmallLength = Int where 1 <= it <= 9
+type SmallSize = Int where 1 <= it <= 6
+data SmallLoop { size: SmallSize, rows: [(SmallLength, Few)?; 6] }
+data SmallSong { voices: Few, loops: [SmallLoop; 3] }
 
-pub fn SmallSong.song(self) -> Song {
+fn SmallSong.song(self) -> Song {
   loops = List.filled_by(3, column => Loop {
     name: "Loop {column + 1}",
     rows: @loops[column].rows[..@loops[column].size].map(row => row.map(((length, priority)) => {
@@ -48,4 +49,45 @@ pub fn SmallSong.song(self) -> Song {
   })
 
   Song { voices: @voices, loops }
+}
+
+// The cycle of every drawn song divides this.
+pub const common_cycle = 60
+pub const longest_note = 20
+
+// By this step, every drawn song repeats. It allows one long note for each priority.
+pub const settled = 9 * longest_note
+
+// A song as a player might write it: four to eight loops, usually six voices, and any priority,
+// pitch and tempo. It's made from a seed, since generated values are too sparse to fill six voices.
+fn full_song(seed: u32) -> Song {
+  var rng = random.new(seed), loops = List<Loop>()
+  sizes = [3, 4, 5, 6, 10, 12, 15, 20]
+  longest = rng.between(4, longest_note)
+  for column in 0..rng.between(4, 8) {
+    rows = List.filled_by(sizes[rng.below(sizes.size)], _ => {
+      if rng.chance(0.7) { return none }
+      Note { pitch: rng.below(128), length: rng.between(1, longest), priority: rng.between(1, 9) }
+    })
+
+    loops.push(Loop { name: "Loop {column + 1}", rows })
+  }
+
+  voices = if rng.chance(0.5) { 6 } else { rng.between(1, 12) }
+  Song { tempo: rng.between(20, 300), voices, loops }
+}
+
+pub type Drawn { small: SmallSong, seed: u32 }
+
+// A test that calls this runs twice, once for each kind of song.
+pub fn Drawn.song(self) -> Song {
+  if each(true, false) { @small.song() } else { full_song(@seed) }
+}
+
+test "full songs often fill six voices, and have cuts of every priority" {
+  songs = List.filled_by(100, seed => full_song(u32(seed))).filter(song => song.voices == 6)
+  cuts = songs.map(song => hear(song, common_cycle).filter(note => note.cut_at is not none))
+  expect cuts.count(some_cuts => not some_cuts.is_empty()) >= 25
+  expect cuts.any(some_cuts => some_cuts.is_empty())
+  expect Set.of(cuts.flat_map(some_cuts => some_cuts.map(note => note.priority))).size == 9
 }

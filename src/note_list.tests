@@ -1,5 +1,5 @@
-import ./helpers { loop_of, song_of, surveyed }
-import ./model { SmallSong }
+import ./helpers { loop_of, song_of, surveyed, with_loop_added }
+import ./model { Drawn }
 
 fn listed(survey: Survey, extent: Extent) -> Text {
   var bytes = List<u8>()
@@ -26,10 +26,10 @@ test "a passage begins with the notes that are held into it" {
     == ["0:03.750", "0:35.875"]
 }
 
-test "across batches, the list has the model's notes, and no voice plays two" (small: SmallSong) {
-  song = Song { ..small.song(), loops: small.song().loops + [loop_of("long", 4201, [])] }
+test "across batches, the list has the model's notes, and no voice plays two" (drawn: Drawn) {
+  song = Song { ..with_loop_added(drawn.song(), loop_of("long", 4201, [])), tempo: 120 }
   rows = csv.rows(listed(surveyed(song, 4200), :checked_span), ',')[1..]
-  expected = model.hear(song, 4220).filter(note => note.start < 4200)
+  expected = model.hear(song, 4200 + model.longest_note).filter(note => note.start < 4200)
   expect rows.size == expected.size
 
   var free_from = List.filled(song.voices, 0)

@@ -1,17 +1,15 @@
-import ./helpers { loop_of, surveyed }
-import ./model { SmallSong }
-import ./song { Song }
+import ./helpers { loop_of, surveyed, with_loop_added }
+import ./model { Drawn }
 
 // The extra loop makes the cycle long enough for a stretch to have several steps.
-fn long_survey(small: SmallSong) -> Survey {
-  song = small.song()
-  surveyed(Song { ..song, loops: song.loops + [loop_of("long", 2003, [(70, 9, 3)])] }, 2002)
+fn long_survey(drawn: Drawn) -> Survey {
+  surveyed(with_loop_added(drawn.song(), loop_of("long", 2003, [(70, 9, 3)])), 2002)
 }
 
-test "any window has the model's notes, each followed to its end" (small: SmallSong, at: u8) {
-  survey = long_survey(small)
+test "any window has the model's notes, each followed to its end" (drawn: Drawn, at: u8) {
+  survey = long_survey(drawn)
   (from, to) = (Int(at), Int(at) + 7)
-  expected = model.hear(survey.song, to + 20).filter(note => {
+  expected = model.hear(survey.song, to + model.longest_note).filter(note => {
     note.start < to and note.start + note.length > from and (note.cut_at else from) >= from
   })
 
@@ -20,8 +18,8 @@ test "any window has the model's notes, each followed to its end" (small: SmallS
   ) == expected.map(note => (note.start, note.column, note.cut_at))
 }
 
-test "a voice has one note at a time, and a note has one voice" (small: SmallSong, at: u8) {
-  survey = long_survey(small)
+test "a voice has one note at a time, and a note has one voice" (drawn: Drawn, at: u8) {
+  survey = long_survey(drawn)
   notes = notes_between(survey, 0, 300)
   var free_from = List.filled(survey.song.voices, 0)
   for note in notes {
@@ -34,8 +32,8 @@ test "a voice has one note at a time, and a note has one voice" (small: SmallSon
   expect notes_between(survey, at, Int(at) + 1).all(note => notes.has(note))
 }
 
-test "the cuts on each side of a step are the model's" (small: SmallSong, at: u8) {
-  survey = long_survey(small)
+test "the cuts on each side of a step are the model's" (drawn: Drawn, at: u8) {
+  survey = long_survey(drawn)
   steps = model.hear(survey.song, 2002).filter_map(note => note.cut_at).sorted()
   expect cuts_from(survey, at, 5).map(cut => Int(cut.step))
     == steps.filter(step => step >= at).first_items(5)

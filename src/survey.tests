@@ -1,5 +1,5 @@
-import ./helpers { loop_of, song_of, surveyed }
-import ./model { SmallSong }
+import ./helpers { loop_of, song_of, surveyed, with_loop_added }
+import ./model { Drawn }
 
 // Adds up the model's cuts that happen from step `from` up to `to`.
 fn model_damage(song: Song, from: Int, to: Int) -> Damage {
@@ -43,16 +43,20 @@ test "a cycle that's too long to count stops at the limit" {
   expect survey.cycle is none and survey.coverage is :too_long and survey.span() == 100
 }
 
-test "the damage is that of any distant cycle" (small: SmallSong, offset: u8) {
-  survey = surveyed(small.song())
-  cycle = survey.cycle else panic("small loops have a cycle")
+test "the damage is that of the last cycle checked, and of any later one" (
+  drawn: Drawn,
+  offset: u8,
+) {
+  survey = surveyed(drawn.song())
+  cycle = survey.cycle else panic("drawn loops have a cycle")
   expect survey.coverage is :whole_cycle
-  expect survey.damage == model_damage(survey.song, 100 + Int(offset), 100 + Int(offset) + cycle)
+  from = each(survey.span() - cycle, model.settled) + offset
+  expect survey.damage == model_damage(survey.song, from, from + cycle)
 }
 
-test "every cut after the checked span repeats the one a cycle before" (small: SmallSong) {
-  survey = surveyed(small.song())
-  cycle = survey.cycle else panic("small loops have a cycle")
+test "every cut after the checked span repeats the one a cycle before" (drawn: Drawn) {
+  survey = surveyed(drawn.song())
+  cycle = survey.cycle else panic("drawn loops have a cycle")
   cuts = model.hear(survey.song, 250)
     .filter_map(note => { note.cut_at.map(step => (step, note.column, note.start)) })
   moved = cuts.map(((step, column, start)) => (step + cycle, column, start + cycle))
@@ -60,8 +64,8 @@ test "every cut after the checked span repeats the one a cycle before" (small: S
     == moved.filter(cut => survey.span() <= cut.0 < 250)
 }
 
-test "each note's cuts are counted, and a clean cycle means no cut at all" (small: SmallSong) {
-  survey = surveyed(small.song())
+test "each note's cuts are counted, and a clean cycle means no cut at all" (drawn: Drawn) {
+  survey = surveyed(drawn.song())
   var counts = survey.song.loops.map(pattern => List.filled(pattern.rows.size, 0))
   for note in model.hear(survey.song, survey.span()) {
     if note.cut_at is not none { counts[note.column][note.row] += 1 }
@@ -72,14 +76,15 @@ test "each note's cuts are counted, and a clean cycle means no cut at all" (smal
     == model.hear(survey.song, 250).all(note => note.cut_at is none)
 }
 
-test "if the cycle is too long, the damage is that of the span" (small: SmallSong) {
-  song = Song { ..small.song(), loops: small.song().loops + [loop_of("long", 101, [])] }
+test "if the cycle is too long, the damage is that of the span" (drawn: Drawn) {
+  song = with_loop_added(drawn.song(), loop_of("long", 101, []))
   survey = surveyed(song, 100)
   expect survey.coverage is :too_long and survey.damage == model_damage(song, 0, 100)
 }
 
-test "working in slices gives the same answer" (small: SmallSong) {
-  var survey = Survey.new(small.song())
+test "working in slices gives the same answer" (drawn: Drawn) {
+  song = drawn.song()
+  var survey = Survey.new(song)
   while not survey.is_finished() { _ = survey.advance(1) }
-  expect survey == surveyed(small.song())
+  expect survey == surveyed(song)
 }

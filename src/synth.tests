@@ -1,5 +1,5 @@
 import ./helpers { loop_of, song_of }
-import ./model { SmallSong }
+import ./model { Drawn }
 
 // Returns the step, the column and the start of each cut in the first `steps` steps.
 fn cuts_in(song: Song, steps: Int) -> List<(Int, Int, Int)> {
@@ -50,8 +50,8 @@ test "a note that's longer than its loop needs a second voice" {
   expect cuts_in(song_of(1, [drone]), 6) == [(2, 0, 0), (4, 0, 2)]
 }
 
-test "the cuts are those of the plain model" (small: SmallSong) {
-  song = small.song()
+test "the cuts are those of the plain model" (drawn: Drawn) {
+  song = drawn.song()
   expected = model.hear(song, 80)
     .filter_map(note => { note.cut_at.map(step => (step, note.column, note.start)) })
   expect cuts_in(song, 80).sorted() == expected.sorted()

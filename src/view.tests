@@ -1,5 +1,5 @@
 import ./helpers { loop_of, song_of }
-import ./model { SmallSong }
+import ./model { Drawn }
 import ./sample
 import ./screens { Screen, down, right, up }
 
@@ -48,11 +48,11 @@ const special_keys = ["\x1b[A", "\x1b[B", "\x1b[C", "\x1b[D", "\x1b[H", "\x1b[F"
 const letters = "\t\r abg0159+-.[]<>NXvVtTuUnphlHLjris?wW"
 
 test "no keys crash it on a screen of any size" (
-  small: SmallSong,
+  drawn: Drawn,
   size: (Width, Height),
   choices: [u8; 30],
 ) {
-  var screen = Screen(small.song(), size)
+  var screen = Screen(drawn.song(), size)
   for choice in choices {
     at = choice % (special_keys.size + letters.size)
     _ = screen.press(
