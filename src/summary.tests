@@ -1,4 +1,5 @@
-import ./helpers { loop_of, song_of }
+import ./helpers { loop_of, song_of, surveyed }
+import ./model { Drawn }
 import ./sample
 import ./screens { Screen }
 
@@ -29,4 +30,50 @@ test "a cycle that's too long is never called clean, and the span is stated" {
   text = screen.settle()
   expect text.contains("Checked only the first 1,000,000 steps (34:43:20).")
   expect text.contains("No note is cut in the checked span. Later ones may be.")
+}
+
+test "the cuts of a partly checked cycle aren't shown as those of a whole one" {
+  // The notes meet on the first step, and next when the cycle ends, on step 1,022,117.
+  loops = [loop_of("a", 1009, [(0, 1, 1)]), loop_of("b", 1013, [(0, 1, 2)])]
+  var screen = Screen(song_of(1, loops))
+  early = screen.press("")
+  expect early.contains("Checking… {screen.state.survey.span().with_commas()} steps")
+  expect not early.contains("is cut") and not early.contains("Checked")
+
+  text = screen.settle()
+  expect text.contains("The loops line up every 1,022,117 steps")
+  expect text.contains("Too long to check in full. Checked only the first 1,000,000 steps")
+  expect text.contains("1 note is cut in the checked span, losing 1 step.")
+  expect not text.contains("each cycle") and not text.contains("whole cycle")
+}
+
+test "a cycle that's too long to count has its span stated too" {
+  survey = surveyed(song_of(1, List.filled_by(60, i => loop_of("a", i + 1, [(0, 1, 1)]))), 1)
+  expect cycle_text(survey) == "The loops line up again after more than 9 quintillion steps."
+  expect coverage_text(survey).contains("Checked only the first 1 step (0.125 s).")
+  expect damage_text(survey).starts_with("59 notes are cut in the checked span, losing 59 steps.")
+}
+
+test "at every point of a check, the words say no more than was checked" (drawn: Drawn, limit: u8) {
+  var survey = Survey.new(drawn.song(), limit % model.common_cycle + 1)
+  cycle = survey.cycle else panic("drawn loops have a cycle")
+  while not survey.is_finished() {
+    expect coverage_text(survey).starts_with("Checking… {survey.span()} step")
+    expect damage_text(survey).is_blank() and scope_text(survey) == "in the checked span"
+    _ = survey.advance(1)
+  }
+
+  is_whole = cycle <= survey.limit
+  heard = model.hear(survey.song, if is_whole { model.settled + cycle } else { survey.limit })
+  first_cut = heard.filter_map(note => note.cut_at).min()
+  (coverage, damage) = (coverage_text(survey), damage_text(survey))
+  expect coverage.contains("whole cycle") == is_whole
+  expect coverage.contains("only the first {survey.limit} step") == not is_whole
+  expect coverage.contains("repeats exactly") == (is_whole and survey.span() == cycle)
+  expect damage.contains("in the checked span") == not is_whole
+  expect damage.contains("in each cycle") == (is_whole and first_cut is not none)
+  expect (damage == "No note is ever cut.") == (is_whole and first_cut is none)
+  if first_cut is some(step) {
+    expect damage.ends_with("The first is at {timing.clock(step, survey.song.tempo)}.")
+  }
 }

@@ -1,4 +1,4 @@
-import ./helpers { loop_of, song_of }
+import ./helpers { loop_of, song_of, surveyed }
 import ./sample
 import ./screens { Screen }
 
@@ -50,4 +50,17 @@ test "playing moves at the tempo, and goes round the cycle" {
     _ = screen.frame()
     expect screen.state.playhead() == step % 8
   }
+}
+
+test "playing stops at the end of a partly checked cycle, and doesn't go round" {
+  var screen = clash()
+  screen.state.survey = surveyed(screen.state.editor.song, 5)
+  _ = screen.press(" ")
+  for step in 1..=10 {
+    screen.session.advance(125ms)
+    _ = screen.frame()
+    expect screen.state.playhead() == min(step, 4)
+  }
+
+  expect not screen.state.is_playing
 }
