@@ -1,21 +1,28 @@
-import ./helpers { loop_of, song_of, surveyed }
+import ./helpers { loop_of, song_of, surveyed, with_loop_added }
 import ./model { Drawn }
 
-fn suggestions(song: Song, work: Int = 1 << 40) -> List<Suggestion> {
-  var search = Search.new(surveyed(song))
+fn suggestions(
+  song: Song,
+  work: Int = 1 << 40,
+  limit: Limit = survey.default_limit,
+) -> List<Suggestion> {
+  var search = Search.new(surveyed(song, limit))
   while not search.is_finished() { search.advance(work) }
   search.found
 }
 
 fn changes(song: Song) -> List<Change> { suggestions(song).map(suggestion => suggestion.change) }
 
-// Returns the priority of each note that the model cuts in a distant cycle, highest first, and the
-// steps that they lose. The cycle is the one that all drawn songs have in common.
-fn distant_cuts(song: Song) -> (List<Int>, Int) {
-  cut = model.hear(song, model.settled + model.common_cycle)
-    .filter(note => note.cut_at is some(step) and step >= model.settled)
+// Returns the priority of each note that the model cuts from step `from` up to `to`, highest first,
+// and the steps that they lose.
+fn model_cuts(song: Song, from: Int, to: Int) -> (List<Int>, Int) {
+  cut = model.hear(song, to).filter(note => note.cut_at is some(step) and step >= from)
   lost = cut.sum(note => note.start + note.length - (note.cut_at else panic("it was cut")))
   (cut.map(note => note.priority).sorted().reversed(), lost)
+}
+
+fn distant_cuts(song: Song) -> (List<Int>, Int) {
+  model_cuts(song, model.settled, model.settled + model.common_cycle)
 }
 
 test "the smallest shift that does most comes first, and then a shorter note" {
@@ -73,5 +80,30 @@ test "no shift that was left untried would have done better" (drawn: Drawn) {
         expect (kept.cuts(), kept.lost_steps) <= (after.cuts(), after.lost_steps)
       }
     }
+  }
+}
+
+test "if the cycle is too long, suggestions are judged on the checked span" {
+  // The Bass cuts the Pad on step 0, which nothing mends, and next on step 4,970.
+  song = song_of(1, [loop_of("Pad", 4969, [(0, 3, 1)]), loop_of("Bass", 4970, [(0, 1, 2)])])
+  expect suggestions(song, limit: 4970).is_empty()
+
+  found = suggestions(song, limit: 4971)
+  expect found.map(suggestion => suggestion.change) == [:shorten(0, 0, 1)]
+  expect found[0].after.cuts() == 1 and found[0].after.lost_steps == 1
+}
+
+test "in a span of a longer cycle, each suggestion does what it promised, and no harm" (
+  drawn: Drawn,
+  steps: u8,
+) {
+  song = with_loop_added(drawn.song(), loop_of("long", 101, [(5, 9, 3)]))
+  limit = steps % 100 + 1
+  (cuts_before, lost_before) = model_cuts(song, 0, limit)
+  for suggestion in suggestions(song, work: 500, limit: limit) {
+    (cuts, lost) = model_cuts(suggestion.change.applied_to(song), 0, limit)
+    expect cuts.size == suggestion.after.cuts() and lost == suggestion.after.lost_steps
+    expect lost <= lost_before and (cuts.size < cuts_before.size or lost < lost_before)
+    for at, priority in cuts { expect priority <= cuts_before[at] }
   }
 }

@@ -1,4 +1,5 @@
 import ./helpers { loop_of, song_of }
+import ./model { Drawn }
 import ./screens { Screen, down, escape }
 
 // Returns the notes cut and the steps lost, from the line that has this text.
@@ -40,4 +41,35 @@ test "on a long cycle, the best suggestion is found in slices and keeps its prom
   expect figures_of(text, "As it is now") == "2 4" and figures_of(text, "Pad 1 step later") == "1 2"
   _ = screen.press("\r")
   expect screen.settle().contains("1 note is cut in each cycle")
+}
+
+test "on a cycle that's too long, the figures are the span's, and come true" {
+  // In the span, the Bass once starts a step into the Pad's note, and once starts with it.
+  loops = [loop_of("Pad", 1009, [(0, 2, 1)]), loop_of("Bass", 1013, [(1, 1, 2)])]
+  var screen = Screen(song_of(1, loops))
+  _ = screen.press("s")
+  text = screen.settle()
+  expect text.contains("Suggestions, with the damage in the checked span")
+  expect not text.contains("each cycle") and figures_of(text, "As it is now") == "2 3"
+  expect figures_of(text, "Shorten Pad row 1 C4, 2 → 1") == "1 1"
+  _ = screen.press("\r{escape}")
+  expect screen.settle().contains("1 note is cut in the checked span, losing 1 step.")
+}
+
+test "whichever suggestion is taken, the check then gives its figures" (drawn: Drawn, lines: u8) {
+  var screen = Screen(drawn.song())
+  _ = screen.press("s")
+  _ = screen.settle()
+  search = screen.state.search else panic("it has settled")
+  if search.found.is_empty() { return }
+
+  at = lines % search.found.size
+  promised = search.found[at].after
+  text = screen.press(down.repeat(at))
+  expect figures_of(text, change_text(search.found[at].change, screen.state.editor.song) + " ")
+    == "{promised.cuts().with_commas()} {promised.lost_steps.with_commas()}"
+
+  _ = screen.press("\r{escape}")
+  _ = screen.settle()
+  expect screen.state.survey.damage == promised
 }
