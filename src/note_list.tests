@@ -1,5 +1,5 @@
 import ./helpers { loop_of, song_of, surveyed, with_loop_added }
-import ./model { Drawn }
+import ./model { Drawn, Heard }
 
 fn listed(survey: Survey, extent: Extent) -> Text {
   var bytes = List<u8>()
@@ -26,21 +26,73 @@ test "a passage begins with the notes that are held into it" {
     == ["0:03.750", "0:35.875"]
 }
 
-test "across batches, the list has the model's notes, and no voice plays two" (drawn: Drawn) {
-  song = Song { ..with_loop_added(drawn.song(), loop_of("long", 4201, [])), tempo: 120 }
-  rows = csv.rows(listed(surveyed(song, 4200), :checked_span), ',')[1..]
-  expected = model.hear(song, 4200 + model.longest_note).filter(note => note.start < 4200)
+test "times follow the tempo, for a note's end as well as its start" {
+  loops = [loop_of("a", 8, [(1, 4, 1)]), loop_of("b", 8, [(3, 4, 2)])]
+  expect listed(surveyed(Song { ..song_of(1, loops), tempo: 90 }), :checked_span).lines()[1..] == [
+    "0:00.167,167,500,1,1,2,a,2,C4,60,1,1,4,2,cut",
+    "0:00.500,500,1167,1,1,4,b,4,C4,60,2,1,4,4,whole",
+  ]
+}
+
+fn number(cell: Str) -> Int { cell.to_int() else panic("{cell} isn't a number") }
+
+// Reads a time such as 1:02.500.
+fn clock_ms(cell: Str) -> Int {
+  var seconds = 0
+  for part in cell.cut('.').0.split(':') { seconds = seconds * 60 + number(part) }
+  seconds * 1000 + number(cell.last_bytes(3))
+}
+
+// Says whether this is the time of the step, to the nearest millisecond. A beat has four steps.
+fn is_time_of(ms: Int, step: Int, tempo: Int) -> Bool {
+  (ms * tempo * 4 - step * 60_000).abs() * 2 <= tempo * 4
+}
+
+// Checks each cell of the list against the model's notes, and that no voice plays two at once.
+fn check_list(list: Str, song: Song, expected: [Heard]) {
+  rows = csv.rows(list, ',')[1..]
   expect rows.size == expected.size
 
   var free_from = List.filled(song.voices, 0)
   for at, note in expected {
     row = rows[at]
     stop = note.cut_at else (note.start + note.length)
-    expect row[1].to_int() == note.start * 125 and row[2].to_int() == stop * 125
-    expect row[6] == song.loops[note.column].name and (row[14] == "whole") == (note.cut_at is none)
-    if stop == note.start { continue }
-    voice = (row[11].to_int() else panic("a note that's heard has a voice")) - 1
+    expect is_time_of(number(row[1]), note.start, song.tempo) and clock_ms(row[0]) == number(row[1])
+    expect is_time_of(number(row[2]), stop, song.tempo)
+    expect row[3..6].map(cell => number(cell) - 1)
+      == [note.start / 16, note.start / 4 % 4, note.start % 4]
+
+    pitch = song.loops[note.column].rows[note.row]?.pitch else panic("the model played it")
+    expect row[6] == song.loops[note.column].name and number(row[7]) == note.row + 1
+    expect row[8] == pitch_name(pitch) and number(row[9]) == pitch
+    expect number(row[10]) == note.priority and number(row[12]) == note.length
+    expect number(row[13]) == stop - note.start
+    if stop == note.start {
+      expect row[11] == "" and row[14] == "dropped"
+      continue
+    }
+
+    expect row[14] == if note.cut_at is none { "whole" } else { "cut" }
+    voice = number(row[11]) - 1
     expect free_from[voice] <= note.start
     free_from[voice] = stop
   }
+}
+
+test "across batches, the list has the model's notes, and no voice plays two" (drawn: Drawn) {
+  song = with_loop_added(drawn.song(), loop_of("long", 4201, []))
+  expected = model.hear(song, 4200 + model.longest_note).filter(note => note.start < 4200)
+  check_list(listed(surveyed(song, 4200), :checked_span), song, expected)
+}
+
+test "a list of 16 bars has the model's notes for those bars" (drawn: Drawn, at: u16) {
+  song = with_loop_added(drawn.song(), loop_of("long", 503, []))
+  step = Int(at) * 37 % 500  // Generated numbers are mostly small, so this spreads them out.
+  bar_start = step - step % 16
+  (from, to) = (max(bar_start - 8 * 16, 0), min(bar_start + 8 * 16, 500))
+  expected = model.hear(song, to + model.longest_note).filter(note => {
+    note.start < to and note.start + note.length > from and (note.cut_at else from) >= from
+  })
+
+  check_list(listed(surveyed(song, 500), :around(step)), song, expected)
 }

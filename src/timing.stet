@@ -10,6 +10,9 @@ fn scaled(amount: Int, numerator: Int, denominator: Int) -> Int {
 
 // Each time is rounded by itself, so that no error builds up over a long cycle.
 pub fn milliseconds(step: Size, tempo: Tempo) -> Int {
+  // It's within half a millisecond of the true time. A minute has `tempo` beats, of four steps.
+  claim (result * tempo * 4 - step * 60_000).abs() * 2 <= tempo * 4
+
   scaled(step, 60_000 / steps_per_beat, tempo)
 }
 

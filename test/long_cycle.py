@@ -16,7 +16,7 @@ import time
 
 SPAN = 1_000_000
 VOICES = 6
-STEP_MS = 125
+TEMPO = 133  # A step isn't a whole number of milliseconds, so any drift would show.
 LONGEST_NOTE = 14
 
 loops = [
@@ -48,6 +48,10 @@ def expected_notes():
     return [note for note in notes if note[0] < SPAN]
 
 
+def milliseconds(step):
+    return round(step * 60_000 / (TEMPO * 4))
+
+
 def wait_for(terminal, text):
     output, deadline = b"", time.monotonic() + 60
     while text.encode() not in output:
@@ -60,7 +64,7 @@ def wait_for(terminal, text):
 
 os.mkdir("set")
 with open("set/table.json", "w") as file:
-    json.dump({"voices": VOICES, "loops": loops}, file)
+    json.dump({"tempo": TEMPO, "voices": VOICES, "loops": loops}, file)
 
 pid, terminal = pty.fork()
 if pid == 0:
@@ -84,7 +88,7 @@ cuts, free_from = 0, {str(voice + 1): 0 for voice in range(VOICES)}
 with open("set/notes.csv", newline="") as file:
     for row, (start, stop, name) in zip(csv.DictReader(file), expected_notes(), strict=True):
         listed = (int(row["start_ms"]), int(row["end_ms"]), row["loop"])
-        assert listed == (start * STEP_MS, stop * STEP_MS, name), row
+        assert listed == (milliseconds(start), milliseconds(stop), name), row
         cuts += row["outcome"] != "whole"
         if stop > start:
             assert free_from[row["voice"]] <= start, row
