@@ -1,8 +1,10 @@
 // These tests run the real main on a fake terminal. Time is simulated, so waiting takes no time.
 import json
+import sim
 import sockets { FakeSignals }
 import system { FakeDisk, FakeEnv, FakeLog, FakeStdin, FakeStdout }
 import unix { FakeTerminal }
+import ./helpers { loop_of, song_of }
 
 with Env = FakeEnv { vars: Map(), arguments: ["set", "--blank"] },
   Fs, Disk, FileInfo, FileControl = FakeDisk.new(),
@@ -79,6 +81,25 @@ test "w saves the note list, even if the program ends at once" {
   expect main() == 0 and Stdout.out.contains("notes-bar-1.csv")
   expect io.read_text("set/notes-bar-1.csv").contains(",C4,")
   expect io.read_text("set/notes.csv").contains("0:00.000,0,250,1,1,1,Loop 1,1,D4,62,5,1,2,2,whole")
+}
+
+test "a list that's asked for during a long check is whole, even if the program ends first" {
+  run_as_written()
+
+  // Otherwise a fake call takes longer than the check's 1 ms timer, and the keys come after it.
+  sim.set_max_delay(0ms)
+
+  // The cycle has 99,221 steps, which take several slices to check, and a note on the last.
+  loops = [loop_of("a", 313, []), loop_of("b", 317, [(316, 1, 1)])]
+  io.make_folders("set")
+  piece.save_table("set", song_of(64, loops))
+  (keys, exit_code) = each(("wq", 0), ("w\x03", 130))
+  Stdin.input = copy keys.bytes
+  expect main() == u8(exit_code)
+  expect Stdout.out.contains("Checking…") and not Stdout.out.contains("Checked the whole")
+
+  lines = io.read_text("set/notes.csv").lines().map(line => Text(line))
+  expect lines.size == 1 + 313 and lines[313].starts_with("3:26:42.500,")
 }
 
 test "a note list that can't be saved is reported, and the next one is tried" {

@@ -19,6 +19,9 @@ pub fn save_table(folder: Path, song: Song) {
 
 // Returns how many notes it listed.
 pub fn save_note_list(folder: Path, survey: Survey, passage: Passage) -> Int {
+  // An unfinished survey's span is only a part of the one that was asked for.
+  proved require survey.is_finished()
+
   var count = 0
   io.save_with("{folder}/{passage.file_name}", add => count = note_list.write(survey, passage, add))
   count
