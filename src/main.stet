@@ -32,6 +32,16 @@ type Failure { message: LogLine }
 type State { app: App, saved: Song? }
 
 fn save_changes(folder: Path, edit state: State) {
+  // It's only taken as saved if a save of this very table has worked, now or before.
+  claim if succeeds {
+    state.saved == state.app.editor.song
+      and (old state.saved == state.saved
+        or piece.save_table(folder, state.app.editor.song) returned _)
+  }
+
+  claim if fails { state.saved is none }
+  claim state.app.editor.song == old state.app.editor.song
+
   if state.saved != state.app.editor.song {
     // A save that fails may still have replaced the file, so nothing is known until it's done.
     state.saved = none
@@ -43,6 +53,8 @@ fn save_changes(folder: Path, edit state: State) {
 }
 
 fn save_or_print(folder: Path, edit state: State) {
+  claim if succeeds { state.saved == old state.app.editor.song } else { Console.print called }
+
   save_changes(folder, edit state) catch e {
     Console.print(piece.table_text(state.app.editor.song))
     fail Failure { message: "can't save the table, so it's printed above: {e}" }
@@ -91,6 +103,12 @@ fn run_on_screen(folder: Path, edit state: State) -> ui.Ending {
 }
 
 fn run(folder: Path, starting_song: Song) -> ui.Ending {
+  // A table is never saved over one that's open elsewhere, or one that couldn't be read.
+  claim before piece.save_table(_, _) { io.lock returned _ and piece.load_table returned _ }
+
+  // Once the screen has closed, the table is saved before anything else can fail.
+  claim after run_on_screen(_, _) returned _ { save_or_print called }
+
   io.make_folders(folder) catch e { fail Failure { message: "can't make the folder: {e}" } }
 
   // Two copies of the program would save over each other's work.

@@ -3,6 +3,7 @@ import json
 import sim
 import sockets { FakeSignals }
 import system { FakeDisk, FakeEnv, FakeLog, FakeStdin, FakeStdout }
+import tasks
 import unix { FakeTerminal }
 import ./helpers { loop_of, song_of }
 
@@ -46,6 +47,33 @@ test "a table that can't be saved is printed at the end" {
   Stdin.after(2s, "q")
   expect main() == 1
   expect Stdout.out.contains("Not saved") and Stdout.out.contains(`"pitch": 71`)
+}
+
+test "edits that never pause are saved every half second all the same" {
+  run_as_written()
+  Stdin.after(1s, "c")
+  for count in 1..=20 { Stdin.after(1s + 100ms * count, "+") }
+  Stdin.after(4s, "q")
+  _ = tasks.all(main, () => {
+    // By then, pitch 70 was typed over half a second ago.
+    _ = tasks.sleep(2550ms)
+    expect first_saved_pitch() is some(pitch) and pitch >= 70
+  })
+}
+
+test "a failed save is tried again with no further edit" {
+  run_as_written()
+  room = Fs.free_bytes
+  Fs.free_bytes = 0
+  Stdin.after(1s, "b")
+  Stdin.after(4s, "q")
+  _ = tasks.all(main, () => {
+    _ = tasks.sleep(2s)
+    expect Stdout.out.contains("Not saved")
+    Fs.free_bytes = room
+    _ = tasks.sleep(600ms)
+    expect first_saved_pitch() == 71
+  })
 }
 
 test "a power cut during a save leaves the old table or the new one" {
@@ -130,6 +158,18 @@ test "a file that isn't a valid table is left alone" {
 
 test "any table reads back as it was saved" (written: Song) {
   expect json.decode_saved<Song>(piece.table_text(written)) == written
+}
+
+test "a table that's there but can't be opened isn't replaced by a new one" {
+  run_as_written()
+  Stdin.after(1s, "bq")
+  expect main() == 0
+
+  Fs.denied = ["set/table.json"]
+  Stdin.after(1s, "cq")
+  expect main() == 1 and Log.lines.any(line => line.contains("can't read table.json"))
+  Fs.denied = []
+  expect first_saved_pitch() == 71
 }
 
 test "it says so if there's no terminal" {
