@@ -72,6 +72,8 @@ pub fn Editor.replace_song(edit self, take song: Song) {
   @show(song, @cursor)
 }
 
+pub fn Editor.has_history(self) -> Bool { not @past.is_empty() or not @future.is_empty() }
+
 pub fn Editor.undo(edit self) {
   earlier = @past.pop() else fail Refusal.nothing_to_undo
   @future.push(Frozen.of(Version { song: @song, cursor: @cursor }))

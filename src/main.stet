@@ -61,6 +61,11 @@ fn save_or_print(folder: Path, edit state: State) {
   }
 }
 
+// An edit that was undone counts, since the folder may hold the table from before the undo.
+fn save_if_edited(folder: Path, edit state: State) {
+  if state.app.editor.has_history() { save_or_print(folder, edit state) }
+}
+
 fn autosave(folder: Path, edit state: State) {
   if state.saved != state.app.editor.song and ui.every("save", save_interval) {
     save_changes(folder, edit state) catch e { state.app.save_problem = "{e}" }
@@ -124,10 +129,9 @@ fn run(folder: Path, starting_song: Song) -> ui.Ending {
     fail Failure { message: "can't read table.json: {e}" }
   }
 
-  opened = saved else starting_song
-  var state = State { app: App.new(opened), saved }
+  var state = State { app: App.new(saved else starting_song), saved }
   ending = run_on_screen(folder, edit state) catch e {
-    if state.app.editor.song != opened { save_or_print(folder, edit state) }
+    save_if_edited(folder, edit state)
     fail Failure { message: "can't use the terminal: {e}" }
   }
 

@@ -175,4 +175,17 @@ test "a table that's there but can't be opened isn't replaced by a new one" {
 test "it says so if there's no terminal" {
   Terminal.attached = false
   expect main() == 1 and Log.lines.any(line => line.contains("can't use the terminal"))
+  expect piece.load_table("set") is none
+}
+
+test "if the terminal fails, the last edit is saved, even if it's an undo of all the others" {
+  io.make_folders("set")
+  var state = State { app: App.new(sample.blank()), saved: none }
+  state.app.change((edit editing) => editing.type_letter(2))
+  save_if_edited("set", edit state)
+  expect first_saved_pitch() == 62
+
+  state.app.change((edit editing) => editing.undo())
+  save_if_edited("set", edit state)
+  expect piece.load_table("set") == sample.blank()
 }
