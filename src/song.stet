@@ -1,4 +1,6 @@
 // What the player writes: loops of notes, which all start together and repeat at their own lengths.
+part proofs/song
+
 import json { Json }
 
 pub type Pitch = Int where 0 <= it <= 127   // A MIDI note number, so 60 is C4.
@@ -54,8 +56,22 @@ pub fn Loop.shifted(self, steps: Int) -> Loop {
 pub fn common_period(first: Int, second: Int) -> Int? {
   require first > 0, second > 0
   claim if result is some(period) { period > 0 and period % first == 0 and period % second == 0 }
+  claim every step: Int {
+    if step > 0 and step % first == 0 and step % second == 0 {
+      result is some(period) and step % period == 0
+    }
+  }
 
-  (first / first.gcd(second)).checked_mul(second)
+  gcd = first.gcd(second)
+  prove every step: Int {
+    if step > 0 and step % first == 0 and step % second == 0 {
+      first / gcd * second <= step and step % (first / gcd * second) == 0
+    }
+  } by {
+    period_divides(first, second, gcd, step)
+  }
+
+  (first / gcd).checked_mul(second)
 }
 
 // Returns the number of steps after which all of the loops start together again, or none if that
@@ -63,6 +79,14 @@ pub fn common_period(first: Int, second: Int) -> Int? {
 pub fn Song.cycle(self) -> Int? {
   claim if result is some(steps) {
     steps > 0 and every pattern in @loops { steps % pattern.rows.size == 0 }
+  }
+
+  // They start together on no step that isn't a multiple of it, so it's the first. If it's none,
+  // they don't on any step that fits in an Int.
+  claim every step: Int {
+    if step > 0 and every pattern in @loops { step % pattern.rows.size == 0 } {
+      result is some(steps) and step % steps == 0
+    }
   }
 
   var steps = 1
