@@ -45,6 +45,19 @@ spec fn all_outrank(voices: [Strike?], cut: Strike) -> Bool {
   every voice in voices { voice is some(kept) and outranks(kept, cut) }
 }
 
+// The table has this note at this step.
+spec fn is_due(strike: Strike, song: Song, step: Int) -> Bool {
+  strike.start == step
+    and song.loops.get(strike.column) is some(pattern)
+    and strike.row == step % pattern.rows.size
+    and pattern.rows[strike.row] == strike.note
+}
+
+// The note starts on this step, or is held into it by one of the voices of the step before.
+spec fn is_due_or_held(strike: Strike, song: Song, step: Int, voices: [Strike?]) -> Bool {
+  is_due(strike, song, step) or (voices.has(strike) and lasts_into(strike, step))
+}
+
 // Returns the note that the loop in this column starts on this step, if it has one.
 pub fn strike_at(song: Song, column: Size, step: Size) -> Strike? {
   require column < song.loops.size
@@ -94,6 +107,13 @@ fn assign(edit voices: List<Strike?>, strike: Strike) -> Strike? {
   claim voices.size == (old voices).size and are_distinct(voices)
   claim if result is some(cut) { all_outrank(voices, cut) }
   claim voices.has(strike) or result == strike
+  claim if result is some(cut) { cut == strike or (old voices).has(cut) }
+  claim every at in 0..voices.size {
+    if voices[at] == strike {
+      every lower in 0..at { voices[lower] is not none }
+    }
+  }
+
   claim every at in 0..voices.size {
     voices[at] == (old voices)[at] or (voices[at] == strike and result == (old voices)[at])
   }
@@ -145,12 +165,32 @@ pub fn Synth.play_step(edit self, song: Song) -> List<Strike> {
     if voice is some(strike) { lasts_into(strike, old @step) }
   }
 
+  // No other note is heard or reported, and none is reported twice.
+  claim every voice in @voices {
+    if voice is some(strike) { is_due_or_held(strike, song, old @step, old @voices) }
+  }
+
+  claim every cut in result { is_due_or_held(cut, song, old @step, old @voices) }
+  claim result.all_distinct(cut => cut)
+
+  // A new note passes over no free voice.
+  claim every at in 0..@voices.size {
+    if @voices[at] is some(strike) and strike.start == old @step {
+      every lower in 0..at { @voices[lower] is not none }
+    }
+  }
+
   for edit voice in @voices {
     if voice is some(held) and held.end() <= @step { voice = none }
   }
 
   var cuts = List<Strike>()
   for column in 0..song.loops.size {
+    invariant cuts.all_distinct(cut => cut)
+    invariant every cut in cuts {
+      not @voices.has(cut) and (cut.start < @step or (cut.start == @step and cut.column < column))
+    }
+
     strike = strike_at(song, column, @step) else continue
     if assign(edit @voices, strike) is some(cut) { cuts.push(cut) }
   }
