@@ -1,4 +1,7 @@
 // The synthesizer: which notes get a voice, and which give way.
+part proofs/synth
+
+import ./ideal { Tone }
 import ./song { Note, Song, VoiceCount }
 
 // One playing of a note: the one in this column and row of the table, begun on step `start`.
@@ -83,6 +86,27 @@ pub type Synth { pub readonly voices: List<Strike?>, pub readonly step: Size }
   claim every voice in @voices {
     if voice is some(strike) { strike.start < @step }
   }
+
+pub spec fn tone_of(strike: Strike, step: Int) -> Tone {
+  Tone {
+    column: strike.column,
+    age: step - strike.start,
+    length: strike.note.length,
+    priority: strike.note.priority,
+  }
+}
+
+pub spec fn sounds(voices: [Strike?], step: Int, tone: Tone) -> Bool {
+  any voice in voices { voice is some(strike) and tone_of(strike, step) == tone }
+}
+
+// It has the song's number of voices, and they hold what the rules say of the step before.
+pub spec fn Synth.follows(self, song: Song) -> Bool {
+  opaque
+  @voices.size == song.voices and every tone: Tone {
+    sounds(@voices, @step - 1, tone) == ideal.is_heard(song, @step - 1, tone)
+  }
+}
 
 pub fn Synth.new(voices: VoiceCount) -> Synth {
   claim result.voices.size == voices and result.step == 0
@@ -171,7 +195,7 @@ pub fn Synth.play_step(edit self, song: Song) -> List<Strike> {
   }
 
   claim every cut in result { is_due_or_held(cut, song, old @step, old @voices) }
-  claim result.all_distinct(cut => cut)
+  claim result.all_distinct(cut => (cut.start, cut.column))
 
   // A new note passes over no free voice.
   claim every at in 0..@voices.size {
@@ -180,15 +204,26 @@ pub fn Synth.play_step(edit self, song: Song) -> List<Strike> {
     }
   }
 
+  // So over a whole performance, it hears and cuts just what the rules say.
+  claim if (old self).follows(song) {
+    @follows(song)
+      and is_permutation(result.map(cut => tone_of(cut, old @step)), ideal.cuts_on(song, old @step))
+  } by {
+    step_follows(song, old self, self, result)
+  }
+
   for edit voice in @voices {
     if voice is some(held) and held.end() <= @step { voice = none }
   }
 
   var cuts = List<Strike>()
   for column in 0..song.loops.size {
-    invariant cuts.all_distinct(cut => cut)
+    invariant cuts.all_distinct(cut => (cut.start, cut.column))
     invariant every cut in cuts {
-      not @voices.has(cut) and (cut.start < @step or (cut.start == @step and cut.column < column))
+      (cut.start < @step or (cut.start == @step and cut.column < column))
+        and every voice in @voices {
+          if voice is some(kept) { kept.start != cut.start or kept.column != cut.column }
+        }
     }
 
     strike = strike_at(song, column, @step) else continue
