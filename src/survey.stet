@@ -5,7 +5,10 @@
 // the held notes are those of exactly one cycle before, after which everything has to repeat. That
 // takes at most one note's length for each priority, since a note's fate only depends on earlier
 // notes if they have a higher priority.
+part proofs/survey
+
 import ./damage { Damage }
+import ./ideal { Tone }
 import ./song { Song }
 import ./synth { Cut, Synth }
 
@@ -37,9 +40,17 @@ pub type Survey {
   echo: Synth,  // Once a cycle has been played, this follows one cycle behind `synth`.
 }
   claim @cycle == @song.cycle() and @synth.voices.size == @song.voices
+  claim @synth.follows(@song) and @echo.follows(@song)
+  claim @echo.step
+    == if @cycle is some(steps) and steps <= @limit { max(@synth.step - steps, 0) } else { 0 }
 
   // It only says that it covered the cycle if it played all of it.
   claim if @coverage is :whole_cycle { @cycle is some(steps) and steps <= @synth.step }
+
+  // From the last cycle that it played, the same notes are then heard and cut in each, for ever.
+  claim if @coverage is :whole_cycle and @cycle is some(steps) {
+    ideal.repeats_from(@song, @synth.step - steps, steps)
+  }
 
   // It only gives up on a cycle that's over the limit, and then it has played up to the limit.
   claim if @coverage is :too_long { @synth.step >= @limit and not is_within(@cycle, @limit) }
@@ -66,9 +77,17 @@ pub fn Survey.is_finished(self) -> Bool { @coverage is not :unfinished }
 
 // Says whether `later` holds the same notes as `earlier`, as far along. Which voice has which note
 // makes no difference to what's cut.
-fn holds_the_same(later: Synth, earlier: Synth) -> Bool { phases(later) == phases(earlier) }
+fn holds_the_same(later: Synth, earlier: Synth) -> Bool {
+  claim if result {
+    holds_all_of(later, earlier) and holds_all_of(earlier, later)
+  }
+
+  phases(later) == phases(earlier)
+}
 
 fn phases(player: Synth) -> List<(Int, Int)> {
+  claim lists_held(result, player)
+
   player.held_over().map(strike => (Int(strike.column), player.step - strike.start)).sorted()
 }
 
@@ -92,7 +111,10 @@ fn Survey.play_step(edit self) {
       for strike in @echo.play_step(@song) { @damage.remove(Cut { strike, step: step - cycle }) }
     }
 
-    if @synth.step >= cycle and holds_the_same(@synth, @echo) { @coverage = :whole_cycle }
+    if @synth.step >= cycle and holds_the_same(@synth, @echo) {
+      proof echo_repeats(@song, @synth, @echo, cycle)
+      @coverage = :whole_cycle
+    }
   } else if @synth.step >= @limit {
     @coverage = :too_long
   }

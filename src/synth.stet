@@ -117,6 +117,10 @@ pub fn Synth.new(voices: VoiceCount) -> Synth {
 
 // Returns the notes that will still be sounding on the next step, unless it cuts them.
 pub fn Synth.held_over(self) -> List<Strike> {
+  claim every strike: Strike {
+    result.has(strike) == (@voices.has(strike) and lasts_into(strike, @step))
+  }
+
   @voices.filter_map(voice => voice).filter(strike => strike.end() > @step)
 }
 

@@ -18,7 +18,7 @@ proof fn more_rivals(few: [Tone], many: [Tone], tone: Tone) {
   )
 }
 
-proof fn written_again(song: Song, step: Int, later: Int, tone: Tone) {
+pub proof fn written_again(song: Song, step: Int, later: Int, tone: Tone) {
   require is_line_up(song, later), tone.age <= step
   claim is_written(song, step, tone) == is_written(song, step + later, tone)
 

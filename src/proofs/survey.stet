@@ -1,0 +1,76 @@
+// Why a survey may stop once the synthesizer and its echo hold the same notes.
+part of survey
+
+// The synthesizer holds a note from this column into its next step, when the note will be this old.
+spec fn holds(player: Synth, column: Int, age: Int) -> Bool {
+  any voice in player.voices {
+    voice is some(strike)
+      and strike.column == column
+      and player.step - strike.start == age
+      and age < strike.note.length
+  }
+}
+
+spec fn lists_held(listed: [(Int, Int)], player: Synth) -> Bool {
+  every phase in listed { holds(player, phase.0, phase.1) } and every voice in player.voices {
+    if voice is some(strike) and player.step - strike.start < strike.note.length {
+      listed.has((Int(strike.column), player.step - strike.start))
+    }
+  }
+}
+
+spec fn holds_all_of(player: Synth, other: Synth) -> Bool {
+  every voice in other.voices {
+    if voice is some(strike) and other.step - strike.start < strike.note.length {
+      holds(player, strike.column, other.step - strike.start)
+    }
+  }
+}
+
+proof fn held_by_both(song: Song, player: Synth, other: Synth, tone: Tone) {
+  require player.follows(song), other.follows(song), holds_all_of(player, other)
+  require ideal.is_line_up(song, (player.step - other.step).abs())
+  require ideal.is_held(song, other.step, tone)
+  claim ideal.is_held(song, player.step, tone)
+
+  prove synth.sounds(other.voices, other.step - 1, ideal.aged(tone, -1))
+  prove holds(player, tone.column, tone.age)
+  prove every voice in player.voices {
+    if voice is some(strike)
+        and strike.column == tone.column
+        and player.step - strike.start == tone.age {
+      ideal.is_held(song, player.step, tone)
+    }
+  } by {
+    if voice is some(strike) {
+      twin = synth.tone_of(strike, player.step - 1)
+      prove synth.sounds(player.voices, player.step - 1, twin)
+      prove ideal.is_heard(song, player.step - 1, twin)
+      prove ideal.is_written(song, player.step - 1, twin)
+      prove ideal.is_written(song, other.step - 1, ideal.aged(tone, -1))
+      ideal.written_again(
+        song,
+        min(player.step, other.step) - 1,
+        (player.step - other.step).abs(),
+        twin,
+      )
+      prove twin == ideal.aged(tone, -1)
+    }
+  }
+}
+
+proof fn echo_repeats(song: Song, player: Synth, echo: Synth, cycle: Int) {
+  require player.follows(song), echo.follows(song)
+  require ideal.is_line_up(song, cycle), player.step == echo.step + cycle
+  require holds_all_of(player, echo), holds_all_of(echo, player)
+  claim ideal.repeats_from(song, echo.step, cycle)
+
+  prove every tone: Tone {
+    ideal.is_held(song, echo.step, tone) == ideal.is_held(song, player.step, tone)
+  } by {
+    if ideal.is_held(song, echo.step, tone) { held_by_both(song, player, echo, tone) }
+    if ideal.is_held(song, player.step, tone) { held_by_both(song, echo, player, tone) }
+  }
+
+  ideal.repeats_for_good(song, echo.step, cycle)
+}
