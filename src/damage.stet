@@ -1,10 +1,26 @@
 // How much harm a run of cuts does.
+import ./ideal { Tone }
 import ./synth { Cut }
 
 // `by_priority` counts the cut notes of each priority, from 1 to 9.
 pub data Damage { by_priority: [Int; 9] = [0; 9], lost_steps: Int = 0 }
 
 pub fn Damage.cuts(self) -> Int { @by_priority.sum() }
+
+// It's the damage of just these cuts.
+pub spec fn Damage.counts(self, cuts: [Tone]) -> Bool {
+  @lost_steps == cuts.sum(cut => cut.length - cut.age) and every at in 0..9 {
+    @by_priority[at] == cuts.count(cut => cut.priority == at + 1)
+  }
+}
+
+// It's `before` with these cuts added, or with them removed if `sign` is -1.
+pub spec fn Damage.differs_by(self, before: Damage, sign: Int, cuts: [Tone]) -> Bool {
+  @lost_steps == before.lost_steps + sign * cuts.sum(cut => cut.length - cut.age)
+    and every at in 0..9 {
+      @by_priority[at] == before.by_priority[at] + sign * cuts.count(cut => cut.priority == at + 1)
+    }
+}
 
 pub fn Damage.add(edit self, cut: Cut) {
   @by_priority[cut.strike.note.priority - 1] += 1

@@ -89,6 +89,13 @@ pub spec fn cuts_on(song: Song, step: Int) -> [Tone] {
   asking(song, step).filter(tone => not has_voice(tone, asking(song, step), song.voices))
 }
 
+// Returns the notes that are cut from step `from` up to `to`, each as it is when it's cut.
+pub spec fn cuts_between(song: Song, from: Int, to: Int) -> [Tone] {
+  decreases to - from
+
+  if to <= from { [] } else { cuts_between(song, from, to - 1) + cuts_on(song, to - 1) }
+}
+
 pub spec fn is_held(song: Song, step: Int, tone: Tone) -> Bool {
   tone.age < tone.length and is_heard(song, step - 1, aged(tone, -1))
 }

@@ -10,7 +10,7 @@ part proofs/survey
 import ./damage { Damage }
 import ./ideal { Tone }
 import ./song { Song }
-import ./synth { Cut, Synth }
+import ./synth { Cut, Strike, Synth }
 
 // The longest cycle that's checked in full. At 120 beats a minute, it lasts nearly 35 hours.
 pub const default_limit = 1_000_000
@@ -43,6 +43,9 @@ pub type Survey {
   claim @synth.follows(@song) and @echo.follows(@song)
   claim @echo.step
     == if @cycle is some(steps) and steps <= @limit { max(@synth.step - steps, 0) } else { 0 }
+
+  // The damage is that of the steps that the echo hasn't reached: the last cycle, or else them all.
+  claim @damage.counts(ideal.cuts_between(@song, @echo.step, @synth.step))
 
   // It only says that it covered the cycle if it played all of it.
   claim if @coverage is :whole_cycle { @cycle is some(steps) and steps <= @synth.step }
@@ -99,16 +102,36 @@ fn Survey.play_step(edit self) {
     @stretches.push(Stretch { synth: Frozen.of(@synth), cuts: 0 })
   }
 
-  for strike in @synth.play_step(@song) {
+  spec before = @damage
+  cuts = @synth.play_step(@song)
+  for done, strike in cuts {
+    invariant @damage.differs_by(before, 1, tones_of(cuts[..done], step))
+
     @stretches[@stretches.size - 1].cuts += 1
     @damage.add(Cut { strike, step })
     @cuts_by_note[strike.column][strike.row] += 1
   }
 
+  proof step_added(@song, before, @damage, tones_of(cuts, step), @echo.step, step)
   if @cycle is some(cycle) and cycle <= @limit {
     // What the echo cuts is more than a cycle ago, so it no longer counts.
     if step >= cycle {
-      for strike in @echo.play_step(@song) { @damage.remove(Cut { strike, step: step - cycle }) }
+      spec with_old_cuts = @damage
+      old_cuts = @echo.play_step(@song)
+      for done, strike in old_cuts {
+        invariant @damage.differs_by(with_old_cuts, -1, tones_of(old_cuts[..done], step - cycle))
+
+        @damage.remove(Cut { strike, step: step - cycle })
+      }
+
+      proof step_removed(
+        @song,
+        with_old_cuts,
+        @damage,
+        tones_of(old_cuts, step - cycle),
+        step - cycle,
+        step + 1,
+      )
     }
 
     if @synth.step >= cycle and holds_the_same(@synth, @echo) {

@@ -125,3 +125,12 @@ pub proof fn same_tones(first: [Tone], second: [Tone]) {
     counted_once(second, tone)
   }
 }
+
+pub proof fn first_cuts(song: Song, from: Int, to: Int) {
+  require from < to
+  claim cuts_between(song, from, to) == cuts_on(song, from) + cuts_between(song, from + 1, to)
+
+  decreases to - from
+
+  if from + 1 < to { first_cuts(song, from, to - 1) }
+}

@@ -74,3 +74,19 @@ proof fn echo_repeats(song: Song, player: Synth, echo: Synth, cycle: Int) {
 
   ideal.repeats_for_good(song, echo.step, cycle)
 }
+
+spec fn tones_of(cuts: [Strike], step: Int) -> [Tone] { cuts.map(cut => synth.tone_of(cut, step)) }
+
+proof fn step_added(song: Song, before: Damage, after: Damage, cuts: [Tone], from: Int, to: Int) {
+  require from <= to, before.counts(ideal.cuts_between(song, from, to))
+  require after.differs_by(before, 1, cuts), is_permutation(cuts, ideal.cuts_on(song, to))
+  claim after.counts(ideal.cuts_between(song, from, to + 1))
+}
+
+proof fn step_removed(song: Song, before: Damage, after: Damage, cuts: [Tone], from: Int, to: Int) {
+  require from < to, before.counts(ideal.cuts_between(song, from, to))
+  require after.differs_by(before, -1, cuts), is_permutation(cuts, ideal.cuts_on(song, from))
+  claim after.counts(ideal.cuts_between(song, from + 1, to))
+
+  ideal.first_cuts(song, from, to)
+}
