@@ -91,6 +91,8 @@ pub spec fn cuts_on(song: Song, step: Int) -> [Tone] {
 
 // Returns the notes that are cut from step `from` up to `to`, each as it is when it's cut.
 pub spec fn cuts_between(song: Song, from: Int, to: Int) -> [Tone] {
+  claim every tone in result { 1 <= tone.priority <= 9 }
+
   decreases to - from
 
   if to <= from { [] } else { cuts_between(song, from, to - 1) + cuts_on(song, to - 1) }
@@ -114,6 +116,10 @@ pub spec fn repeats_from(song: Song, from: Int, cycle: Int) -> Bool {
       }
     }
   }
+}
+
+pub spec fn has_no_cut(song: Song) -> Bool {
+  every at: Step { cuts_on(song, at.step).size == 0 }
 }
 
 // An `every` over Int would stop at 64 bits.

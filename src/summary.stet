@@ -1,5 +1,6 @@
 // The lines above the table: when the loops line up, how much was checked, and what gets cut.
 import extra/term_ui as ui
+import ./ideal
 import ./replay
 import ./song { Tempo }
 import ./styles
@@ -33,13 +34,17 @@ fn coverage_text(survey: Survey) -> Text {
 
 // Says what the survey's damage is counted over.
 pub fn scope_text(survey: Survey) -> Str {
+  claim result == "in the checked span" or survey.coverage is :whole_cycle
+
   if survey.coverage is :whole_cycle { "in each cycle" } else { "in the checked span" }
 }
 
 fn damage_text(survey: Survey) -> Text {
+  claim if result == "No note is ever cut." { ideal.has_no_cut(survey.song) }
+
   if not survey.is_finished() { return " " }
+  if survey.is_clean() { return "No note is ever cut." }
   cuts = survey.damage.cuts()
-  if cuts == 0 and survey.coverage is :whole_cycle { return "No note is ever cut." }
   if cuts == 0 {
     return "No note is cut in the checked span. Later ones may be."
   }

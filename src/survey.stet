@@ -48,7 +48,9 @@ pub type Survey {
   claim @damage.counts(ideal.cuts_between(@song, @echo.step, @synth.step))
 
   // It only says that it covered the cycle if it played all of it.
-  claim if @coverage is :whole_cycle { @cycle is some(steps) and steps <= @synth.step }
+  claim if @coverage is :whole_cycle {
+    @cycle is some(steps) and steps <= @synth.step and steps <= @limit
+  }
 
   // From the last cycle that it played, the same notes are then heard and cut in each, for ever.
   claim if @coverage is :whole_cycle and @cycle is some(steps) {
@@ -77,6 +79,13 @@ pub fn Survey.new(song: Song, limit: Limit = default_limit) -> Survey {
 pub fn Survey.span(self) -> Size { @synth.step }
 
 pub fn Survey.is_finished(self) -> Bool { @coverage is not :unfinished }
+
+// Says whether no note is cut, however long the loops play.
+pub fn Survey.is_clean(self) -> Bool {
+  claim if result { ideal.has_no_cut(@song) } by { clean_for_good(self) }
+
+  @coverage is :whole_cycle and @damage.cuts() == 0
+}
 
 // Says whether `later` holds the same notes as `earlier`, as far along. Which voice has which note
 // makes no difference to what's cut.

@@ -134,3 +134,77 @@ pub proof fn first_cuts(song: Song, from: Int, to: Int) {
 
   if from + 1 < to { first_cuts(song, from, to - 1) }
 }
+
+proof fn between_has(song: Song, from: Int, to: Int, step: Int, tone: Tone) {
+  require from <= step < to, is_cut(song, step, tone)
+  claim cuts_between(song, from, to).size > 0
+
+  decreases to - from
+
+  if step < to - 1 { between_has(song, from, to - 1, step, tone) }
+}
+
+// From this step on, there's a cycle with no cut, and then the same again for ever.
+spec fn settles_clean(song: Song, from: Int, cycle: Int) -> Bool {
+  from >= 0
+    and cycle > 0
+    and is_line_up(song, cycle)
+    and repeats_from(song, from, cycle)
+    and cuts_between(song, from, from + cycle).size == 0
+}
+
+proof fn no_later_cut(song: Song, from: Int, cycle: Int, step: Int, tone: Tone) {
+  require settles_clean(song, from, cycle), step >= from
+  claim not is_cut(song, step, tone)
+
+  decreases step
+
+  if step >= from + cycle {
+    no_later_cut(song, from, cycle, step - cycle, tone)
+    earlier = Step { step: step - cycle }
+    prove is_cut(song, earlier.step, tone) == is_cut(song, earlier.step + cycle, tone)
+  } else if is_cut(song, step, tone) {
+    between_has(song, from, from + cycle, step, tone)
+  }
+}
+
+proof fn later_notes_sound(song: Song, from: Int, cycle: Int, step: Int, tone: Tone) {
+  require settles_clean(song, from, cycle), is_written(song, step, tone), step - tone.age >= from
+  claim is_heard(song, step, tone)
+
+  decreases tone.age
+
+  if tone.age > 0 {
+    later_notes_sound(song, from, cycle, step - 1, aged(tone, -1))
+  }
+
+  who_asks(song, step, tone)
+  no_later_cut(song, from, cycle, step, tone)
+}
+
+// The notes that crowded out an early one would all be there again some cycles later, and uncut.
+proof fn no_early_cut(song: Song, from: Int, cycle: Int, step: Int, tone: Tone) {
+  require settles_clean(song, from, cycle)
+  claim not is_cut(song, step, tone)
+
+  later = from * cycle
+  prove later >= from and is_line_up(song, later)
+  prove every rival in asking(song, step) { is_heard(song, step + later, rival) } by {
+    written_again(song, step, later, rival)
+    later_notes_sound(song, from, cycle, step + later, rival)
+  }
+
+  more_rivals(asking(song, step), asking(song, step + later), tone)
+}
+
+pub proof fn clean_cycle_is_enough(song: Song, from: Int, cycle: Int) {
+  require from >= 0, cycle > 0, is_line_up(song, cycle), repeats_from(song, from, cycle)
+  require cuts_between(song, from, from + cycle).size == 0
+  claim has_no_cut(song)
+
+  prove every at: Step { cuts_on(song, at.step).size == 0 } by {
+    if cuts_on(song, at.step).first() is some(tone) {
+      no_early_cut(song, from, cycle, at.step, tone)
+    }
+  }
+}

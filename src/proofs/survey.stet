@@ -90,3 +90,25 @@ proof fn step_removed(song: Song, before: Damage, after: Damage, cuts: [Tone], f
 
   ideal.first_cuts(song, from, to)
 }
+
+proof fn none_counted(damage: Damage, cuts: [Tone]) {
+  require damage.counts(cuts), damage.by_priority.sum() == 0
+  require every cut in cuts { 1 <= cut.priority <= 9 }
+  claim cuts.size == 0
+
+  prove every at in 0..9 { damage.by_priority[at] >= 0 }
+  prove every at in 0..9 { damage.by_priority[at] == 0 }
+
+  if cuts.first() is some(cut) { prove damage.by_priority[cut.priority - 1] > 0 }
+}
+
+proof fn clean_for_good(survey: Survey) {
+  require survey.coverage is :whole_cycle, survey.damage.by_priority.sum() == 0
+  claim ideal.has_no_cut(survey.song)
+
+  if survey.cycle is some(cycle) {
+    from = survey.synth.step - cycle
+    none_counted(survey.damage, ideal.cuts_between(survey.song, from, from + cycle))
+    ideal.clean_cycle_is_enough(survey.song, from, cycle)
+  }
+}
