@@ -2,7 +2,7 @@
 // own, so the numbers that it promises are the ones that the player will see.
 import ./damage { Damage, is_no_worse }
 import ./song { Length, Note, Song, common_period }
-import ./survey { Limit, Survey }
+import ./survey { Limit, Survey, figures_are_true, is_damage_of }
 
 pub type Change = shift(column: Size, steps: Int) | shorten(column: Size, row: Size, length: Length)
 
@@ -107,9 +107,23 @@ pub type Search {
         or suggestion.after.lost_steps < @before.lost_steps)
   }
 
+  // Both are the true figures: of the song as it is, and of the song with that change made.
+  claim is_damage_of(@before, @song, @limit)
+  claim every suggestion in @found { is_true_of(suggestion, @song, @limit) }
+  claim if @trial is some(trial) {
+    @tried < @ideas.size and trial.limit == @limit and changed(@ideas[@tried], @song) == trial.song
+  }
+
+fn changed(change: Change, song: Song) -> Song? { change.applied_to(song) }
+
+spec fn is_true_of(suggestion: Suggestion, song: Song, limit: Int) -> Bool {
+  changed(suggestion.change, song) is some(after) and is_damage_of(suggestion.after, after, limit)
+}
+
 pub fn Search.new(survey: Survey) -> Search {
   require survey.is_finished()
 
+  proof figures_are_true(survey)
   ideas = if survey.damage.cuts() == 0 { [] } else { ideas_for(survey.song) }
   Search { song: survey.song, limit: survey.limit, before: survey.damage, ideas }
 }
@@ -129,6 +143,8 @@ fn Search.is_too_harsh(self, change: Change) -> Bool {
 }
 
 fn Search.consider(edit self, suggestion: Suggestion) {
+  proved require is_true_of(suggestion, @song, @limit)
+
   if not helps(suggestion.change, suggestion.after, @before) { return }
   if @find(suggestion.change.target()) is some(at) {
     if @found[at].rank() <= suggestion.rank() { return }
@@ -144,7 +160,7 @@ pub fn Search.advance(edit self, work: Int) {
   var left = work
   while left > 0 and not @is_finished() {
     change = @ideas[@tried]
-    if not @is_too_harsh(change) {
+    if @trial is not none or not @is_too_harsh(change) {
       var trial = @trial.take() else Survey.new(change.applied_to(@song), @limit)
       left = trial.advance(left)
       if not trial.is_finished() {
@@ -152,6 +168,7 @@ pub fn Search.advance(edit self, work: Int) {
         return
       }
 
+      proof figures_are_true(trial)
       @consider(Suggestion { change, after: trial.damage })
     }
 

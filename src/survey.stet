@@ -8,7 +8,7 @@
 part proofs/survey
 
 import ./damage { Damage }
-import ./ideal { Tone }
+import ./ideal { Step, Tone }
 import ./song { Song }
 import ./synth { Cut, Strike, Synth }
 
@@ -58,11 +58,32 @@ pub type Survey {
   }
 
   // It only gives up on a cycle that's over the limit, and then it has played up to the limit.
-  claim if @coverage is :too_long { @synth.step >= @limit and not is_within(@cycle, @limit) }
+  claim if @coverage is :too_long { @synth.step == @limit and not is_within(@cycle, @limit) }
+  claim if @coverage is :unfinished { @synth.step < @limit or is_within(@cycle, @limit) }
 
 spec fn is_within(cycle: Int?, limit: Int) -> Bool { cycle is some(steps) and steps <= limit }
 
+// These are the song's true figures: those of every cycle from some step on, or of the steps up to
+// the limit if the cycle is longer.
+pub spec fn is_damage_of(damage: Damage, song: Song, limit: Int) -> Bool {
+  if song.cycle() is some(cycle) and cycle <= limit {
+    any from: Step { counts_each_cycle(damage, song, from.step, cycle) }
+  } else {
+    damage.counts(ideal.cuts_between(song, 0, limit))
+  }
+}
+
+spec fn counts_each_cycle(damage: Damage, song: Song, from: Int, cycle: Int) -> Bool {
+  every at: Step {
+    if at.step >= from {
+      damage.counts(ideal.cuts_between(song, at.step, at.step + cycle))
+    }
+  }
+}
+
 pub fn Survey.new(song: Song, limit: Limit = default_limit) -> Survey {
+  claim result.song == song and result.limit == limit
+
   cycle = song.cycle()
   Survey {
     song,
@@ -79,6 +100,27 @@ pub fn Survey.new(song: Song, limit: Limit = default_limit) -> Survey {
 pub fn Survey.span(self) -> Size { @synth.step }
 
 pub fn Survey.is_finished(self) -> Bool { @coverage is not :unfinished }
+
+pub proof fn figures_are_true(survey: Survey) {
+  require survey.is_finished()
+  claim is_damage_of(survey.damage, survey.song, survey.limit)
+
+  if survey.coverage is :whole_cycle and survey.cycle is some(cycle) {
+    from = Step { step: survey.synth.step - cycle }
+    prove counts_each_cycle(survey.damage, survey.song, from.step, cycle) by {
+      each_cycle_counts(survey.damage, survey.song, from.step, cycle)
+    }
+  }
+}
+
+// A song has only one set of true figures, so a finished survey gives any that were promised.
+pub proof fn keeps_promise(survey: Survey, promised: Damage) {
+  require survey.is_finished(), is_damage_of(promised, survey.song, survey.limit)
+  claim survey.damage == promised
+
+  figures_are_true(survey)
+  figures_are_unique(survey.damage, promised, survey.song, survey.limit)
+}
 
 // Says whether no note is cut, however long the loops play.
 pub fn Survey.is_clean(self) -> Bool {

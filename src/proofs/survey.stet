@@ -112,3 +112,52 @@ proof fn clean_for_good(survey: Survey) {
     ideal.clean_cycle_is_enough(survey.song, from, cycle)
   }
 }
+
+proof fn later_cycle_counts(damage: Damage, song: Song, from: Int, cycle: Int, step: Int) {
+  require cycle > 0, step >= from, ideal.repeats_from(song, from, cycle)
+  require damage.counts(ideal.cuts_between(song, from, from + cycle))
+  claim damage.counts(ideal.cuts_between(song, step, step + cycle))
+
+  decreases step - from
+
+  if step > from {
+    last = Step { step: step - 1 }
+    later_cycle_counts(damage, song, from, cycle, last.step)
+    ideal.same_tones(ideal.cuts_on(song, last.step), ideal.cuts_on(song, last.step + cycle))
+    ideal.first_cuts(song, last.step, step + cycle)
+  }
+}
+
+proof fn each_cycle_counts(damage: Damage, song: Song, from: Int, cycle: Int) {
+  require cycle > 0, ideal.repeats_from(song, from, cycle)
+  require damage.counts(ideal.cuts_between(song, from, from + cycle))
+  claim counts_each_cycle(damage, song, from, cycle)
+
+  prove every at: Step {
+    if at.step >= from {
+      damage.counts(ideal.cuts_between(song, at.step, at.step + cycle))
+    }
+  } by {
+    later_cycle_counts(damage, song, from, cycle, at.step)
+  }
+}
+
+proof fn figures_are_unique(first: Damage, second: Damage, song: Song, limit: Int) {
+  require is_damage_of(first, song, limit), is_damage_of(second, song, limit)
+  claim first == second
+
+  if song.cycle() is some(cycle) and cycle <= limit {
+    prove every one: Step {
+      every other: Step {
+        if counts_each_cycle(first, song, one.step, cycle)
+            and counts_each_cycle(second, song, other.step, cycle) {
+          first == second
+        }
+      }
+    } by {
+      late = Step { step: max(one.step, other.step) }
+      cuts = ideal.cuts_between(song, late.step, late.step + cycle)
+      prove first.counts(cuts) and second.counts(cuts)
+    }
+  }
+}
