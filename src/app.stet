@@ -63,6 +63,8 @@ pub fn App.work(edit self) {
 
 // Every use of the editor comes through here, so the results on the screen are never stale.
 pub fn App.change(edit self, action: fn(edit Editor) fails Refusal) {
+  claim @survey.song == @editor.song
+
   action(edit @editor) catch refusal { @notice = :problem(refusal.message) }
   if @editor.song != @survey.song {
     @survey = Survey.new(@editor.song)

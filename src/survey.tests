@@ -32,6 +32,15 @@ test "a drone that takes many cycles to fill the voices is followed" {
   expect survey.damage.cuts() == 1 and survey.damage.lost_steps == 1
 }
 
+test "the longest notes, at every priority and in 64 voices, settle and agree with the model" {
+  sizes = [48, 60, 80]
+  loops = List.filled_by(9, at => loop_of("a", sizes[at % 3], [(at, 999 - 60 * at, 9 - at)]))
+  survey = surveyed(song_of(64, loops))
+  expect survey.coverage is :whole_cycle and 999 < survey.span() <= 240 + 9 * 999
+  expect survey.damage.cuts() > 0
+  expect survey.damage == model_damage(survey.song, 9 * 999, 9 * 999 + 240)
+}
+
 test "a cycle of exactly the limit is checked, and a longer one stops there" {
   song = song_of(1, [loop_of("a", 7, [(6, 2, 1)]), loop_of("b", 5, [(0, 1, 2)])])
   expect surveyed(song, 35).coverage is :whole_cycle and surveyed(song, 35).span() == 36
@@ -49,7 +58,7 @@ test "the damage is that of the last cycle checked, and of any later one" (
 ) {
   survey = surveyed(drawn.song())
   cycle = survey.cycle else panic("drawn loops have a cycle")
-  expect survey.coverage is :whole_cycle
+  expect survey.coverage is :whole_cycle and survey.span() <= cycle + model.settled
   from = each(survey.span() - cycle, model.settled) + offset
   expect survey.damage == model_damage(survey.song, from, from + cycle)
 }

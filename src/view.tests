@@ -64,5 +64,8 @@ test "no keys crash it on a screen of any size" (
     )
     screen.session.advance(125ms)
     expect screen.state.survey.song == screen.state.editor.song
+    if screen.state.search is some(search) {
+      expect screen.state.survey.is_finished() and search.before == screen.state.survey.damage
+    }
   }
 }
