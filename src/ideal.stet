@@ -122,5 +122,5 @@ pub spec fn has_no_cut(song: Song) -> Bool {
   every at: Step { cuts_on(song, at.step).size == 0 }
 }
 
-// An `every` over Int would stop at 64 bits.
+// Claims range over this to mean any step at all, since an `every` over Int stops at 64 bits.
 pub spec data Step { step: Int }

@@ -1,4 +1,5 @@
-// What follows from the rules: a performance repeats once its held notes do.
+// What follows from the rules: a performance repeats once its held notes do, and if it then has no
+// cut, it never had one.
 part of ideal
 
 pub proof fn who_asks(song: Song, step: Int, tone: Tone) {
@@ -21,12 +22,6 @@ proof fn more_rivals(few: [Tone], many: [Tone], tone: Tone) {
 pub proof fn written_again(song: Song, step: Int, later: Int, tone: Tone) {
   require is_line_up(song, later), tone.age <= step
   claim is_written(song, step, tone) == is_written(song, step + later, tone)
-
-  if 0 <= tone.column < song.loops.size {
-    size = song.loops[tone.column].rows.size
-    prove later % size == 0
-    prove (step - tone.age + later) % size == (step - tone.age) % size
-  }
 }
 
 spec fn holds_alike(song: Song, step: Int, other: Int) -> Bool {
@@ -40,9 +35,9 @@ proof fn plays_alike(song: Song, step: Int, cycle: Int, tone: Tone) {
 
   (now, later) = (asking(song, step), asking(song, step + cycle))
   prove every rival: Tone { now.has(rival) == later.has(rival) } by {
+    // Both steps hold the same notes, and start the same ones.
     who_asks(song, step, rival)
     who_asks(song, step + cycle, rival)
-    if rival.age == 0 { written_again(song, step, cycle, rival) }
   }
 
   more_rivals(now, later, tone)
@@ -103,27 +98,16 @@ pub proof fn best_are_kept(rivals: [Tone], kept: [Tone], voices: Int, tone: Tone
 
   better = rivals.filter(rival => beats(rival, tone))
   if kept.has(tone) {
-    prove every rival in better { kept.has(rival) }
     pigeonhole(better + [tone], rival => rival, kept)
   } else {
     pigeonhole(kept, rival => rival, better)
   }
 }
 
-proof fn counted_once(tones: [Tone], tone: Tone) {
-  require are_unique(tones)
-  claim tones.count_of(tone) == if tones.has(tone) { 1 } else { 0 }
-}
-
 pub proof fn same_tones(first: [Tone], second: [Tone]) {
   require are_unique(first), are_unique(second)
   require every tone: Tone { first.has(tone) == second.has(tone) }
   claim is_permutation(first, second)
-
-  prove every tone in first + second { first.count_of(tone) == second.count_of(tone) } by {
-    counted_once(first, tone)
-    counted_once(second, tone)
-  }
 }
 
 pub proof fn first_cuts(song: Song, from: Int, to: Int) {
@@ -161,8 +145,6 @@ proof fn no_later_cut(song: Song, from: Int, cycle: Int, step: Int, tone: Tone) 
 
   if step >= from + cycle {
     no_later_cut(song, from, cycle, step - cycle, tone)
-    earlier = Step { step: step - cycle }
-    prove is_cut(song, earlier.step, tone) == is_cut(song, earlier.step + cycle, tone)
   } else if is_cut(song, step, tone) {
     between_has(song, from, from + cycle, step, tone)
   }
@@ -178,7 +160,6 @@ proof fn later_notes_sound(song: Song, from: Int, cycle: Int, step: Int, tone: T
     later_notes_sound(song, from, cycle, step - 1, aged(tone, -1))
   }
 
-  who_asks(song, step, tone)
   no_later_cut(song, from, cycle, step, tone)
 }
 
@@ -188,8 +169,8 @@ proof fn no_early_cut(song: Song, from: Int, cycle: Int, step: Int, tone: Tone) 
   claim not is_cut(song, step, tone)
 
   later = from * cycle
-  prove later >= from and is_line_up(song, later)
   prove every rival in asking(song, step) { is_heard(song, step + later, rival) } by {
+    // The table has the same note there, and it starts after the last cut.
     written_again(song, step, later, rival)
     later_notes_sound(song, from, cycle, step + later, rival)
   }

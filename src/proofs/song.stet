@@ -17,6 +17,7 @@ spec fn bezout(a: Int, b: Int) -> (Int, Int) {
   (y, x - a / b * y)
 }
 
+// Any step on which two loops start together is a multiple of `a / gcd * b`.
 proof fn period_divides(a: Int, b: Int, gcd: Int, step: Int) {
   require 0 < a <= Int.max_value(), b > 0, gcd > 0, step > 0
   require a % gcd == 0, step % a == 0, step % b == 0
@@ -28,11 +29,10 @@ proof fn period_divides(a: Int, b: Int, gcd: Int, step: Int) {
 
   (x, y) = bezout(a, b)
   divisor = a * x + b * y
-  prove divisor <= a
   prove gcd % divisor == 0
   times = gcd / divisor * (step / b * x + step / a * y)
-  prove step * a == a * b * (step / b) and step * b == a * b * (step / a)
-  prove step * divisor == a * b * (step / b * x + step / a * y)
+
+  // Both `step * a` and `step * b` are multiples of `a * b`, so `step * gcd` is one too.
   prove step * gcd == a * b * times
   prove step == a / gcd * b * times
 }

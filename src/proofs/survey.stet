@@ -1,4 +1,5 @@
-// Why a survey may stop once the synthesizer and its echo hold the same notes.
+// Why a survey may stop once the synthesizer and its echo hold the same notes, and why its figures
+// are then those of every later cycle.
 part of survey
 
 // The synthesizer holds a note from this column into its next step, when the note will be this old.
@@ -27,6 +28,7 @@ spec fn holds_all_of(player: Synth, other: Synth) -> Bool {
   }
 }
 
+// At the same point in the cycle, a note's column and age say which note it is.
 proof fn held_by_both(song: Song, player: Synth, other: Synth, tone: Tone) {
   require player.follows(song), other.follows(song), holds_all_of(player, other)
   require ideal.is_line_up(song, (player.step - other.step).abs())
@@ -34,7 +36,6 @@ proof fn held_by_both(song: Song, player: Synth, other: Synth, tone: Tone) {
   claim ideal.is_held(song, player.step, tone)
 
   prove synth.sounds(other.voices, other.step - 1, ideal.aged(tone, -1))
-  prove holds(player, tone.column, tone.age)
   prove every voice in player.voices {
     if voice is some(strike)
         and strike.column == tone.column
@@ -44,17 +45,13 @@ proof fn held_by_both(song: Song, player: Synth, other: Synth, tone: Tone) {
   } by {
     if voice is some(strike) {
       twin = synth.tone_of(strike, player.step - 1)
-      prove synth.sounds(player.voices, player.step - 1, twin)
       prove ideal.is_heard(song, player.step - 1, twin)
-      prove ideal.is_written(song, player.step - 1, twin)
-      prove ideal.is_written(song, other.step - 1, ideal.aged(tone, -1))
       ideal.written_again(
         song,
         min(player.step, other.step) - 1,
         (player.step - other.step).abs(),
         twin,
       )
-      prove twin == ideal.aged(tone, -1)
     }
   }
 }
@@ -69,6 +66,8 @@ proof fn echo_repeats(song: Song, player: Synth, echo: Synth, cycle: Int) {
     ideal.is_held(song, echo.step, tone) == ideal.is_held(song, player.step, tone)
   } by {
     if ideal.is_held(song, echo.step, tone) { held_by_both(song, player, echo, tone) }
+
+    // And the other way round.
     if ideal.is_held(song, player.step, tone) { held_by_both(song, echo, player, tone) }
   }
 
@@ -97,9 +96,6 @@ proof fn none_counted(damage: Damage, cuts: [Tone]) {
   claim cuts.size == 0
 
   prove every at in 0..9 { damage.by_priority[at] >= 0 }
-  prove every at in 0..9 { damage.by_priority[at] == 0 }
-
-  if cuts.first() is some(cut) { prove damage.by_priority[cut.priority - 1] > 0 }
 }
 
 proof fn clean_for_good(survey: Survey) {
@@ -113,6 +109,7 @@ proof fn clean_for_good(survey: Survey) {
   }
 }
 
+// Moving a cycle on by a step leaves out the same cuts as it takes in.
 proof fn later_cycle_counts(damage: Damage, song: Song, from: Int, cycle: Int, step: Int) {
   require cycle > 0, step >= from, ideal.repeats_from(song, from, cycle)
   require damage.counts(ideal.cuts_between(song, from, from + cycle))
@@ -142,22 +139,8 @@ proof fn each_cycle_counts(damage: Damage, song: Song, from: Int, cycle: Int) {
   }
 }
 
+// Both count the same cuts: those of the span, or of any cycle that's late enough for both.
 proof fn figures_are_unique(first: Damage, second: Damage, song: Song, limit: Int) {
   require is_damage_of(first, song, limit), is_damage_of(second, song, limit)
   claim first == second
-
-  if song.cycle() is some(cycle) and cycle <= limit {
-    prove every one: Step {
-      every other: Step {
-        if counts_each_cycle(first, song, one.step, cycle)
-            and counts_each_cycle(second, song, other.step, cycle) {
-          first == second
-        }
-      }
-    } by {
-      late = Step { step: max(one.step, other.step) }
-      cuts = ideal.cuts_between(song, late.step, late.step + cycle)
-      prove first.counts(cuts) and second.counts(cuts)
-    }
-  }
 }

@@ -15,12 +15,6 @@ spec fn tones_in(voices: [Strike?], step: Int) -> [Tone] {
 proof fn candidate_asks(song: Song, before: Synth, strike: Strike) {
   require before.follows(song), is_due_or_held(strike, song, before.step, before.voices)
   claim ideal.asking(song, before.step).has(tone_of(strike, before.step))
-
-  tone = tone_of(strike, before.step)
-  ideal.who_asks(song, before.step, tone)
-  if not is_due(strike, song, before.step) {
-    prove sounds(before.voices, before.step - 1, ideal.aged(tone, -1))
-  }
 }
 
 // Each note that's held or due is in a voice afterward, or among the cuts.
@@ -85,9 +79,6 @@ proof fn step_follows(song: Song, before: Synth, after: Synth, cuts: [Strike]) {
   }
 
   prove every tone in kept { asking.has(tone) }
-  prove every cut in cuts { asking.has(tone_of(cut, step)) } by {
-    candidate_asks(song, before, cut)
-  }
 
   prove every tone in asking { kept.has(tone) or lost.has(tone) } by {
     asker_is_played(song, before, after, cuts, tone)
@@ -101,6 +92,5 @@ proof fn step_follows(song: Song, before: Synth, after: Synth, cuts: [Strike]) {
     ideal.best_are_kept(asking, kept, song.voices, tone)
   }
 
-  prove every tone: Tone { lost.has(tone) == ideal.is_cut(song, step, tone) }
   ideal.same_tones(lost, ideal.cuts_on(song, step))
 }
