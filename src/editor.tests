@@ -64,6 +64,15 @@ test "a new loop gets a name of its own" {
   expect editor.pattern() == loop_of("Loop 4", 16, [])
 }
 
+test "an edit after an undo leaves nothing to redo over it" {
+  var editor = two_loops()
+  editor.type_letter(2)
+  editor.undo()
+  editor.type_letter(4)
+  expect editor.redo() fails :nothing_to_redo
+  expect editor.note()?.pitch == 64
+}
+
 type Edit = move(i8) | letter | digit | rest | shift | grow | shrink | add | remove
 
 test "undo goes back through every edit, and redo returns" (edits: List<Edit>) {

@@ -22,6 +22,11 @@ test "a note that gets cut is marked in the table" {
   expect text.contains("C4    4 1×") and text.cut_text("Voices at").0.count("×") == 1
 }
 
+test "a note that's cut several times is marked too" {
+  var screen = Screen(song_of(1, [loop_of("a", 2, [(0, 2, 1)]), loop_of("b", 4, [(1, 3, 2)])]))
+  expect screen.settle().contains("2 notes are cut") and screen.press("").contains("C4    2 1×")
+}
+
 test "a cycle that's too long is never called clean, and the span is stated" {
   // The two notes first meet on step 1,022,116.
   loops = [loop_of("a", 1009, [(1008, 1, 1)]), loop_of("b", 1013, [(1012, 1, 2)])]

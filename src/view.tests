@@ -1,4 +1,4 @@
-import ./helpers { loop_of, song_of }
+import ./helpers { loop_of, song_of, surveyed }
 import ./model { Drawn }
 import ./sample
 import ./screens { Screen, down, right, up }
@@ -39,6 +39,24 @@ test "the table scrolls to keep the cursor in view" {
   expect screen.press("").contains("›") and not screen.press("").contains("L8")
   text = screen.press("\x1b[Z{up}")
   expect text.contains("L8") and text.contains("‹") and text.contains(" 100 C4   77 3")
+}
+
+test "every time on the screen follows the tempo" {
+  loops = [loop_of("a", 8, [(0, 4, 1)]), loop_of("b", 12, [(2, 1, 2)])]
+  var screen = Screen(Song { ..song_of(1, loops), tempo: 60 })
+  text = screen.press("n")
+  expect text.contains("line up every 24 steps (6 s).") and text.contains("first is at 0:00.500.")
+  expect text.contains("Voices at bar 1.1.3, 0:00.500")
+  expect screen.press("i").contains("1.1.3      0:00.500  a")
+  expect screen.press("i").contains("b          every 24 steps (6 s)")
+
+  screen.state.survey = surveyed(screen.state.editor.song, 20)
+  expect screen.press(" ").contains("Checked only the first 20 steps (5 s).")
+  for tick in 1..=4 {
+    screen.session.advance(125ms)
+    _ = screen.frame()
+    expect screen.state.playhead() == 2 + tick / 2
+  }
 }
 
 type Width = Int where 1 <= it <= 100

@@ -64,3 +64,34 @@ test "playing stops at the end of a partly checked cycle, and doesn't go round" 
 
   expect not screen.state.is_playing
 }
+
+test "each of six voices has its own lane, and a screen with fewer says so" {
+  loops = List.filled_by(6, at => loop_of("a", 8, [(at, 8 - at, 1)]))
+  var screen = Screen(song_of(6, loops))
+  text = screen.settle()
+  expect not text.contains("room for")
+  for lane in 0..6 {
+    line = text.cut_text("Voices at").1?.lines().get(2 + lane) else panic("there are six lanes")
+    expect line.starts_with("   {lane + 1} ") and line.count("C4") == 1
+    expect line.cut_text("C4").0.char_count() == 5 + 4 * lane
+  }
+
+  expect screen.press("V".repeat(14)).contains("of 20)")
+}
+
+test "playing goes on from the same point in the cycle, past notes held over its end" {
+  var screen = Screen(song_of(2, [loop_of("a", 4, [(3, 4, 1)])]))
+  _ = screen.press(" ")
+  expect screen.state.survey.span() == 7
+  for step in [1, 2, 3, 4, 5, 6, 3, 4] {
+    screen.session.advance(125ms)
+    _ = screen.frame()
+    expect screen.state.playhead() == step
+  }
+}
+
+test "if an edit shortens the span, the playhead moves on from where it's shown" {
+  var screen = clash()
+  expect screen.press("L[[[X").contains("bar 1.2.4")
+  expect screen.press("[[[[").contains("bar 1.1.4") and screen.press("h").contains("bar 1.1.3")
+}
