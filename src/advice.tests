@@ -93,6 +93,19 @@ test "if the cycle is too long, suggestions are judged on the checked span" {
   expect found[0].after.cuts() == 1 and found[0].after.lost_steps == 1
 }
 
+test "a trial stops at the same limit as the check" {
+  // In 100 steps, the Bass starts with the Pad on 0, 35 and 70, and inside it on 21, 56 and 91.
+  loops = [loop_of("Pad", 5, [(0, 2, 1)]), loop_of("Bass", 7, [(0, 1, 2)]), loop_of("c", 101, [])]
+  found = suggestions(song_of(1, loops), limit: 100)
+  expect found.map(suggestion => (suggestion.after.cuts(), suggestion.after.lost_steps)) == [(3, 3)]
+}
+
+test "the fewest cuts come first, and each loop or note has one suggestion" (drawn: Drawn) {
+  found = suggestions(drawn.song())
+  expect found.map(suggestion => (suggestion.after.cuts(), suggestion.after.lost_steps)).is_sorted()
+  expect Set.of(found.map(suggestion => suggestion.change.target())).size == found.size
+}
+
 test "in a span of a longer cycle, each suggestion does what it promised, and no harm" (
   drawn: Drawn,
   steps: u8,

@@ -33,6 +33,27 @@ test "an edit drops the suggestions that were made for the old table" {
   expect text.contains("There's nothing to mend.") and not text.contains("Done.")
 }
 
+test "after a suggestion is taken, the best of the next ones is selected" {
+  pad = loop_of("Pad", 8, [(0, 2, 1), (4, 2, 1)])
+  var screen = Screen(song_of(1, [pad, loop_of("Bass", 8, [(1, 1, 2), (5, 1, 2)])]))
+  _ = screen.press("s{down.repeat(9)}\r")
+  expect screen.state.survey.damage.cuts() == 1 and screen.state.suggestion_index() == 0
+}
+
+test "it only says that nothing helps once everything has been tried" {
+  var screen = Screen(song_of(1, [loop_of("a", 8, [(0, 1, 1)]), loop_of("b", 7, [(0, 9, 2)])]))
+  _ = screen.settle()
+  screen.state.search = Search.new(screen.state.survey)
+  screen.state.is_advising = true
+  text = screen.press("")
+  expect text.contains("(tried 0 of 7)") and text.contains("Nothing yet.")
+
+  twin = loop_of("a", 1, [(0, 1, 5)])
+  var hopeless = Screen(song_of(1, [twin, twin]))
+  expect hopeless.press("s").contains("No shift or shorter note that was tried helps by itself.")
+  expect not hopeless.press("").contains("(tried")
+}
+
 test "on a long cycle, the best suggestion is found in slices and keeps its promise" {
   loops = [loop_of("Pad", 998, [(0, 3, 1)]), loop_of("Bass", 994, [(0, 1, 2)])]
   var screen = Screen(song_of(1, loops))

@@ -113,6 +113,7 @@ fn run(folder: Path, starting_song: Song) -> ui.Ending {
 
   // Once the screen has closed, the table is saved before anything else can fail.
   claim after run_on_screen(_, _) returned _ { save_or_print called }
+  claim after run_on_screen(_, _) failed _ { save_if_edited called }
 
   io.make_folders(folder) catch e { fail Failure { message: "can't make the folder: {e}" } }
 

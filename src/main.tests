@@ -98,8 +98,9 @@ test "after a save fails at any point, the next one puts the file right, even af
   save_changes("set", edit state) catch _ {}
   Fs.failing_changes = []
   if each(true, false) { state.app.change((edit editing) => editing.undo()) }
+  state.app.save_problem = "the disk failed"
   save_changes("set", edit state)
-  expect piece.load_table("set") == state.app.editor.song
+  expect piece.load_table("set") == state.app.editor.song and state.app.save_problem is none
 }
 
 test "w saves the note list, even if the program ends at once" {
@@ -109,6 +110,23 @@ test "w saves the note list, even if the program ends at once" {
   expect main() == 0 and Stdout.out.contains("notes-bar-1.csv")
   expect io.read_text("set/notes-bar-1.csv").contains(",C4,")
   expect io.read_text("set/notes.csv").contains("0:00.000,0,250,1,1,1,Loop 1,1,D4,62,5,1,2,2,whole")
+}
+
+test "W saves the bars around the playhead, and says what it saved" {
+  run_as_written()
+  io.make_folders("set")
+  piece.save_table("set", song_of(6, [loop_of("a", 32, [(0, 1, 1)]), loop_of("b", 25, [])]))
+  var app = App.new(piece.load_table("set") else panic("it was saved"))
+  app.ask_for_list(:around(19 * 16))
+  save_lists("set", edit app)
+  expect app.notice == :news("Saved 8 notes, from bar 12.1.1 to 27.4.4, in notes-bar-20.csv.")
+
+  io.remove("set/notes-bar-20.csv")
+  Stdin.after(1s, "j20\rWq")
+  expect main() == 0
+  expect io.read_text("set/notes-bar-20.csv").lines()[1..].map(line => line.cut(',').0) == [
+    "0:24.000", "0:28.000", "0:32.000", "0:36.000", "0:40.000", "0:44.000", "0:48.000", "0:52.000",
+  ]
 }
 
 test "a list that's asked for during a long check is whole, even if the program ends first" {

@@ -34,6 +34,12 @@ test "times follow the tempo, for a note's end as well as its start" {
   ]
 }
 
+test "a long note is followed to a cut that comes far past the end of the list" {
+  song = song_of(1, [loop_of("a", 2000, [(127, 999, 1)]), loop_of("b", 2000, [(1125, 1, 2)])])
+  expect listed(surveyed(song), :around(0)).lines()[1..]
+    == ["0:15.875,15875,140625,8,4,4,a,128,C4,60,1,1,999,998,cut"]
+}
+
 fn number(cell: Str) -> Int { cell.to_int() else panic("{cell} isn't a number") }
 
 // Reads a time such as 1:02.500.
