@@ -108,10 +108,10 @@ fn run_on_screen(folder: Path, edit state: State) -> ui.Ending {
 }
 
 fn run(folder: Path, starting_song: Song) -> ui.Ending {
-  // A table is never saved over one that's open elsewhere, or one that couldn't be read.
+  // A table is only saved once the folder's lock was taken, and any table there has been read.
   claim before piece.save_table(_, _) { io.lock returned _ and piece.load_table returned _ }
 
-  // Once the screen has closed, the table is saved before anything else can fail.
+  // However the screen closes, the last save is tried.
   claim after run_on_screen(_, _) returned _ { save_or_print called }
   claim after run_on_screen(_, _) failed _ { save_if_edited called }
 

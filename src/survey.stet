@@ -122,9 +122,12 @@ pub proof fn keeps_promise(survey: Survey, promised: Damage) {
   figures_are_unique(survey.damage, promised, survey.song, survey.limit)
 }
 
-// Says whether no note is cut, however long the loops play.
+// Says whether the whole cycle was checked and no note is cut, however long the loops play.
 pub fn Survey.is_clean(self) -> Bool {
   claim if result { ideal.has_no_cut(@song) } by { clean_for_good(self) }
+  claim if @coverage is :whole_cycle and ideal.has_no_cut(@song) { result } by {
+    ideal.no_cuts_between(@song, @echo.step, @synth.step)
+  }
 
   @coverage is :whole_cycle and @damage.cuts() == 0
 }

@@ -189,3 +189,8 @@ pub proof fn clean_cycle_is_enough(song: Song, from: Int, cycle: Int) {
     }
   }
 }
+
+pub proof fn no_cuts_between(song: Song, from: Int, to: Int) {
+  require has_no_cut(song)
+  claim cuts_between(song, from, to).size == 0
+}
