@@ -39,6 +39,7 @@
 - Saving a note list replaces the earlier one of that name without asking.
 - The table is saved within half a second of an edit, and at the end. If that last save fails, the
   table is printed and the exit code is 1. Undo doesn't outlast the program.
+- If the terminal can't be used, the table is only saved if there was an edit, even an undone one.
 - A piece can be open in only one copy of the program. A table.json that can't be read is left
   alone, and the program doesn't start. One that's changed by hand while it's open is saved over at
   the next edit.
