@@ -5,14 +5,9 @@ It compares the note list for all million steps with a synthesizer of its own, a
 terminal just after an edit.
 """
 import csv
-import fcntl
-import json
 import os
-import pty
-import select
-import struct
-import termios
-import time
+
+from terminals import first_saved_pitch, open_piece, wait_for
 
 SPAN = 1_000_000
 VOICES = 6
@@ -52,25 +47,7 @@ def milliseconds(step):
     return round(step * 60_000 / (TEMPO * 4))
 
 
-def wait_for(terminal, text):
-    output, deadline = b"", time.monotonic() + 60
-    while text.encode() not in output:
-        assert time.monotonic() < deadline, f"it didn't show {text}, but {output[-2000:]}"
-        if select.select([terminal], [], [], 0.5)[0]:
-            output += os.read(terminal, 65536)
-        else:
-            os.write(terminal, b"\x0c")  # Ctrl-L draws whole lines, and not just what changed.
-
-
-os.mkdir("set")
-with open("set/table.json", "w") as file:
-    json.dump({"tempo": TEMPO, "voices": VOICES, "loops": loops}, file)
-
-pid, terminal = pty.fork()
-if pid == 0:
-    fcntl.ioctl(0, termios.TIOCSWINSZ, struct.pack("HHHH", 24, 100, 0, 0))
-    os.execve(os.environ["PROGRAM"], ["sixvoices", "set"], {"TERM": "xterm-256color"})
-
+pid, terminal = open_piece("set", {"tempo": TEMPO, "voices": VOICES, "loops": loops})
 try:
     wait_for(terminal, "Checked only the first 1,000,000 steps")
     os.write(terminal, b"w")
@@ -81,8 +58,7 @@ finally:
     os.close(terminal)
     os.waitpid(pid, 0)
 
-with open("set/table.json") as file:
-    assert json.load(file)["loops"][0]["rows"][0]["pitch"] == 76, "the last edit was lost"
+assert first_saved_pitch("set") == 76, "the last edit was lost"
 
 cuts, free_from = 0, {str(voice + 1): 0 for voice in range(VOICES)}
 with open("set/notes.csv", newline="") as file:

@@ -1,0 +1,37 @@
+"""Runs the built program, PROGRAM, on a terminal of its own, for the scripts in this folder."""
+import fcntl
+import json
+import os
+import pty
+import select
+import struct
+import termios
+import time
+
+
+def open_piece(folder, table):
+    """Opens a new piece that has this table. Returns the program's process id and its terminal."""
+    os.mkdir(folder)
+    with open(f"{folder}/table.json", "w") as file:
+        json.dump(table, file)
+
+    pid, terminal = pty.fork()
+    if pid == 0:
+        fcntl.ioctl(0, termios.TIOCSWINSZ, struct.pack("HHHH", 24, 100, 0, 0))
+        os.execve(os.environ["PROGRAM"], ["sixvoices", folder], {"TERM": "xterm-256color"})
+    return pid, terminal
+
+
+def wait_for(terminal, text):
+    output, deadline = b"", time.monotonic() + 60
+    while text.encode() not in output:
+        assert time.monotonic() < deadline, f"it didn't show {text}, but {output[-2000:]}"
+        if select.select([terminal], [], [], 0.5)[0]:
+            output += os.read(terminal, 65536)
+        else:
+            os.write(terminal, b"\x0c")  # Ctrl-L draws whole lines, and not just what changed.
+
+
+def first_saved_pitch(folder):
+    with open(f"{folder}/table.json") as file:
+        return json.load(file)["loops"][0]["rows"][0]["pitch"]
