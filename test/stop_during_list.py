@@ -1,0 +1,61 @@
+#!/usr/bin/env python3
+"""Stops the built program, PROGRAM, while a long note list is being saved, or is waiting to be.
+
+The simulator can't show this, since computing takes no time there. The whole list would have 16
+million notes, and take far longer than the program is given to stop.
+"""
+import os
+import select
+import signal
+import time
+
+from terminals import first_saved_pitch, open_piece, wait_for
+
+note = {"pitch": 60, "length": 4, "priority": 5}
+loops = [{"name": f"L{size}", "rows": [note] * size} for size in range(5, 21)]
+
+
+def read_for(terminal, seconds):
+    """Returns what the program writes in that time, or until it ends."""
+    output, deadline = b"", time.monotonic() + seconds
+    while time.monotonic() < deadline:
+        if select.select([terminal], [], [], 0.01)[0]:
+            try:
+                output += os.read(terminal, 65536)
+            except OSError:
+                break
+    return output
+
+
+def check_stop(folder, stop_signal, is_list_begun):
+    # With one voice, the check after the edit ends before the autosave is due. With 64 it's slow.
+    pid, terminal = open_piece(folder, {"voices": 1 if is_list_begun else 64, "loops": loops})
+    try:
+        if is_list_begun:
+            wait_for(terminal, "Checked only the first")
+            os.write(terminal, b"dw")
+            deadline = time.monotonic() + 60
+            while not any("notes.csv" in name for name in os.listdir(folder)):
+                assert time.monotonic() < deadline, "the list wasn't begun"
+                read_for(terminal, 0.05)
+            assert first_saved_pitch(folder) == 62, "the edit has to wait for the list"
+        else:
+            wait_for(terminal, "Checking")
+            os.write(terminal, b"dw")
+            wait_for(terminal, "Saving the note list")
+
+        os.kill(pid, stop_signal)
+        output = read_for(terminal, 30)
+    finally:
+        os.kill(pid, signal.SIGKILL)
+        status = os.waitpid(pid, 0)[1]
+        os.close(terminal)
+
+    assert first_saved_pitch(folder) == 62, "the last edit was lost"
+    assert b"grace period" not in output, "it didn't stop in time"
+    assert os.waitstatus_to_exitcode(status) == -stop_signal
+    assert os.listdir(folder) == ["table.json"], "part of the list was left behind"
+
+
+check_stop("begun", signal.SIGTERM, is_list_begun=True)
+check_stop("waiting", signal.SIGHUP, is_list_begun=False)
