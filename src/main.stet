@@ -54,6 +54,7 @@ fn save_changes(folder: Path, edit state: State) {
 
 fn save_or_print(folder: Path, edit state: State) {
   claim if succeeds { state.saved == old state.app.editor.song } else { Console.print called }
+  claim state.app.editor.song == old state.app.editor.song
 
   save_changes(folder, edit state) catch e {
     Console.print(piece.table_text(state.app.editor.song))
@@ -72,7 +73,12 @@ fn autosave(folder: Path, edit state: State) {
   }
 }
 
-fn save_lists(folder: Path, edit app: App) {
+fn save_lists(folder: Path, edit state: State) {
+  // Nothing else happens while a list is written, which can take minutes. So by now the table is
+  // saved, or the screen says that it isn't.
+  proved require state.saved == state.app.editor.song or state.app.save_problem is not none
+
+  edit app = state.app
   for extent in replace(edit app.wanted_lists, []) {
     while not app.survey.is_finished() { app.work() }
     passage = extent.passage(app.survey)
@@ -83,10 +89,11 @@ fn save_lists(folder: Path, edit app: App) {
 }
 
 // The timer lets the screen say that it's saving first, since a long list takes a moment.
-fn save_lists_when_ready(folder: Path, edit app: App) {
-  if not app.wanted_lists.is_empty() and app.survey.is_finished() and ui.after("lists", 1ms) {
-    save_lists(folder, edit app) catch e {
-      app.notice = :problem("The note list wasn't saved: {e}")
+fn save_lists_when_ready(folder: Path, edit state: State) {
+  is_ready = not state.app.wanted_lists.is_empty() and state.app.survey.is_finished()
+  if is_ready and ui.after("lists", 1ms) {
+    save_lists(folder, edit state) catch e {
+      state.app.notice = :problem("The note list wasn't saved: {e}")
     }
   }
 }
@@ -98,7 +105,7 @@ fn run_on_screen(folder: Path, edit state: State) -> ui.Ending {
     ui.run(edit state, options, (edit draft, edit provider) => with ui.View = edit provider {
       view.show(edit draft.app)
       autosave(folder, edit draft)
-      save_lists_when_ready(folder, edit draft.app)
+      save_lists_when_ready(folder, edit draft)
     })
   })
 
@@ -114,6 +121,9 @@ fn run(folder: Path, starting_song: Song) -> ui.Ending {
   // However the screen closes, the last save is tried.
   claim after run_on_screen(_, _) returned _ { save_or_print called }
   claim after run_on_screen(_, _) failed _ { save_if_edited called }
+
+  // A signal leaves only `time_to_stop`, so no list is begun once the screen has closed for one.
+  claim before save_lists(_, _) { Signals.exit_with_signal never called }
 
   io.make_folders(folder) catch e { fail Failure { message: "can't make the folder: {e}" } }
 
@@ -137,7 +147,7 @@ fn run(folder: Path, starting_song: Song) -> ui.Ending {
   }
 
   save_or_print(folder, edit state)
-  save_lists(folder, edit state.app) catch e {
+  save_lists(folder, edit state) catch e {
     fail Failure { message: "can't save the note list: {e}" }
   }
 

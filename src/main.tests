@@ -116,10 +116,11 @@ test "W saves the bars around the playhead, and says what it saved" {
   run_as_written()
   io.make_folders("set")
   piece.save_table("set", song_of(6, [loop_of("a", 32, [(0, 1, 1)]), loop_of("b", 25, [])]))
-  var app = App.new(piece.load_table("set") else panic("it was saved"))
-  app.ask_for_list(:around(19 * 16))
-  save_lists("set", edit app)
-  expect app.notice == :news("Saved 8 notes, from bar 12.1.1 to 27.4.4, in notes-bar-20.csv.")
+  saved = piece.load_table("set") else panic("it was saved")
+  var state = State { app: App.new(saved), saved }
+  state.app.ask_for_list(:around(19 * 16))
+  save_lists("set", edit state)
+  expect state.app.notice == :news("Saved 8 notes, from bar 12.1.1 to 27.4.4, in notes-bar-20.csv.")
 
   io.remove("set/notes-bar-20.csv")
   Stdin.after(1s, "j20\rWq")
