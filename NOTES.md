@@ -37,6 +37,8 @@
 - A note list follows its last notes to their ends as if the loops went on, so it may show a cut just
   after its span. A list of 16 bars begins with the notes that are held into them.
 - Saving a note list replaces the earlier one of that name without asking.
+- Keys wait while a note list is written, so the table is saved first. After `q` or Ctrl-C, the lists
+  that were asked for are finished. A signal gives them up, and any earlier files stay.
 - The table is saved within half a second of an edit, and at the end. If that last save fails, the
   table is printed and the exit code is 1. Undo doesn't outlast the program.
 - If the terminal can't be used, the table is only saved if there was an edit, even an undone one.

@@ -26,6 +26,7 @@ Options is cli.Cli { folder as "FOLDER" }
 const time_to_stop = 5s
 const save_interval = 500ms
 
+type Ending = quit | interrupted | signaled
 type Failure { message: LogLine }
 
 // `saved` is the table that the folder holds.
@@ -67,9 +68,15 @@ fn save_if_edited(folder: Path, edit state: State) {
   if state.app.editor.has_history() { save_or_print(folder, edit state) }
 }
 
+fn save_or_warn(folder: Path, edit state: State) {
+  claim state.saved == state.app.editor.song or state.app.save_problem is not none
+
+  save_changes(folder, edit state) catch e { state.app.save_problem = "{e}" }
+}
+
 fn autosave(folder: Path, edit state: State) {
   if state.saved != state.app.editor.song and ui.every("save", save_interval) {
-    save_changes(folder, edit state) catch e { state.app.save_problem = "{e}" }
+    save_or_warn(folder, edit state)
   }
 }
 
@@ -92,6 +99,7 @@ fn save_lists(folder: Path, edit state: State) {
 fn save_lists_when_ready(folder: Path, edit state: State) {
   is_ready = not state.app.wanted_lists.is_empty() and state.app.survey.is_finished()
   if is_ready and ui.after("lists", 1ms) {
+    save_or_warn(folder, edit state)
     save_lists(folder, edit state) catch e {
       state.app.notice = :problem("The note list wasn't saved: {e}")
     }
@@ -99,7 +107,9 @@ fn save_lists_when_ready(folder: Path, edit state: State) {
 }
 
 // Takes over the terminal, runs the view until it ends, and then puts the terminal back.
-fn run_on_screen(folder: Path, edit state: State) -> ui.Ending {
+fn run_on_screen(folder: Path, edit state: State) -> Ending {
+  claim (succeeds and result is :signaled) or Signals.exit_with_signal never called
+
   options = ui.Options { uses_mouse: false, uses_alt: false }
   (ending, received) = terminal.full_screen(time_to_stop, screen => with ScreenIo = screen.io() {
     ui.run(edit state, options, (edit draft, edit provider) => with ui.View = edit provider {
@@ -110,11 +120,15 @@ fn run_on_screen(folder: Path, edit state: State) -> ui.Ending {
   })
 
   // If a signal stopped the program, it exits by that signal once main has returned.
-  if received is some(signal) { Signals.exit_with_signal(signal) }
-  ending
+  if received is some(signal) {
+    Signals.exit_with_signal(signal)
+    return :signaled
+  }
+
+  if ending is :quit { :quit } else { :interrupted }
 }
 
-fn run(folder: Path, starting_song: Song) -> ui.Ending {
+fn run(folder: Path, starting_song: Song) -> Ending {
   // A table is only saved once the folder's lock was taken, and any table there has been read.
   claim before piece.save_table(_, _) { io.lock returned _ and piece.load_table returned _ }
 
@@ -147,8 +161,10 @@ fn run(folder: Path, starting_song: Song) -> ui.Ending {
   }
 
   save_or_print(folder, edit state)
-  save_lists(folder, edit state) catch e {
-    fail Failure { message: "can't save the note list: {e}" }
+  if ending is not :signaled {
+    save_lists(folder, edit state) catch e {
+      fail Failure { message: "can't save the note list: {e}" }
+    }
   }
 
   ending
@@ -163,6 +179,6 @@ fn main() -> u8 {
 
   match ending {
     :quit => 0
-    :interrupted => 130  // as a shell reports Ctrl-C
+    :interrupted | :signaled => 130  // as a shell reports Ctrl-C
   }
 }

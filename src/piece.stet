@@ -1,6 +1,7 @@
 // A piece's folder, which holds its table and its note lists.
 import io
 import json
+import tasks
 import ./note_list { Passage }
 import ./song { Song }
 import ./survey { Survey }
@@ -23,6 +24,12 @@ pub fn save_note_list(folder: Path, survey: Survey, passage: Passage) -> Int {
   proved require survey.is_finished()
 
   var count = 0
-  io.save_with("{folder}/{passage.file_name}", add => count = note_list.write(survey, passage, add))
+  path: Path = "{folder}/{passage.file_name}"
+  io.save_with(path, add => count = note_list.write(survey, passage, part => {
+    // A signal is only noticed at a wait, and writing to a file isn't one.
+    if not tasks.yield_now() { fail io.error(path, :canceled) }
+    add(part)
+  }))
+
   count
 }
