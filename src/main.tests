@@ -160,6 +160,21 @@ test "a note list that can't be saved is reported, and the next one is tried" {
   expect Log.lines.any(line => line.contains("can't save the note list"))
 }
 
+test "a note list that fails while I'm typing is still reported" {
+  run_as_written()
+  Fs.denied = ["set/notes.csv"]
+  Stdin.after(1s, "cw")
+  Stdin.after(1100ms, "q")
+  expect main() == 1 and Log.lines.any(line => line.contains("set/notes.csv"))
+}
+
+test "a note list that fails doesn't take the next one with it" {
+  run_as_written()
+  Fs.denied = ["set/notes.csv"]
+  Stdin.after(1s, "cwWq")
+  expect main() == 1 and io.exists("set/notes-bar-1.csv")
+}
+
 test "a file that isn't a valid table is left alone" {
   run_as_written()
   contents = each(
