@@ -175,6 +175,41 @@ test "a note list that fails doesn't take the next one with it" {
   expect main() == 1 and io.exists("set/notes-bar-1.csv")
 }
 
+type ListKey = whole | passage | note | move
+
+test "each list that's asked for is saved, or else it's named at the end" (
+  keys: [(ListKey, Bool); 5],
+  is_denied: [Bool; 2],
+) {
+  run_as_written()
+  files = ["set/notes.csv", "set/notes-bar-1.csv"]
+  for at, file in files {
+    if is_denied[at] { Fs.denied.push(file) }
+  }
+
+  var time = 1s
+  for (key, is_followed_by_pause) in keys {
+    Stdin.after(time, match key {
+      :whole => "w"
+      :passage => "W"
+      :note => "c"
+      :move => "l"
+    })
+
+    if is_followed_by_pause { time += 200ms }
+  }
+
+  Stdin.after(time, "q")
+  exit_code = main()
+  is_wanted = [keys.any(key => key.0 is :whole), keys.any(key => key.0 is :passage)]
+  for at, file in files {
+    expect Fs.files.has(file) == (is_wanted[at] and not is_denied[at])
+    expect Log.lines.any(line => line.contains(file)) == (is_wanted[at] and is_denied[at])
+  }
+
+  expect exit_code == if Log.lines.is_empty() { 0 } else { 1 }
+}
+
 test "a file that isn't a valid table is left alone" {
   run_as_written()
   contents = each(
