@@ -5,9 +5,11 @@
 import cli
 import io
 import screen_io { ScreenIo }
+import system
 import terminal
 import extra/term_ui as ui
 import ./app { App }
+import ./note_list { Extent }
 import ./piece
 import ./sample
 import ./song { Song }
@@ -80,18 +82,28 @@ fn autosave(folder: Path, edit state: State) {
   }
 }
 
+fn save_list(folder: Path, edit app: App, extent: Extent) {
+  while not app.survey.is_finished() { app.work() }
+  passage = extent.passage(app.survey)
+  _ = app.list_problems.swap_remove(passage.file_name)
+  count = piece.save_note_list(folder, app.survey, passage) catch e {
+    app.list_problems[passage.file_name] = "{e}"
+    app.notice = none
+    return
+  }
+
+  notes = count.with_noun("note")
+  (first, last) = (timing.position(passage.from), timing.position(passage.to - 1))
+  app.notice = :news("Saved {notes}, from bar {first} to {last}, in {passage.file_name}.")
+}
+
 fn save_lists(folder: Path, edit state: State) {
   // Nothing else happens while a list is written, which can take minutes. So by now the table is
   // saved, or the screen says that it isn't.
   proved require state.saved == state.app.editor.song or state.app.save_problem is not none
 
-  edit app = state.app
-  for extent in replace(edit app.wanted_lists, []) {
-    while not app.survey.is_finished() { app.work() }
-    passage = extent.passage(app.survey)
-    notes = piece.save_note_list(folder, app.survey, passage).with_noun("note")
-    (first, last) = (timing.position(passage.from), timing.position(passage.to - 1))
-    app.notice = :news("Saved {notes}, from bar {first} to {last}, in {passage.file_name}.")
+  for extent in replace(edit state.app.wanted_lists, []) {
+    save_list(folder, edit state.app, extent)
   }
 }
 
@@ -100,9 +112,7 @@ fn save_lists_when_ready(folder: Path, edit state: State) {
   is_ready = not state.app.wanted_lists.is_empty() and state.app.survey.is_finished()
   if is_ready and ui.after("lists", 1ms) {
     save_or_warn(folder, edit state)
-    save_lists(folder, edit state) catch e {
-      state.app.notice = :problem("The note list wasn't saved: {e}")
-    }
+    save_lists(folder, edit state)
   }
 }
 
@@ -161,10 +171,10 @@ fn run(folder: Path, starting_song: Song) -> Ending {
   }
 
   save_or_print(folder, edit state)
-  if ending is not :signaled {
-    save_lists(folder, edit state) catch e {
-      fail Failure { message: "can't save the note list: {e}" }
-    }
+  if ending is not :signaled { save_lists(folder, edit state) }
+  if not state.app.list_problems.is_empty() {
+    problems = state.app.list_problems.values().join("; ")
+    fail Failure { message: "can't save the note list: {system.unquoted_line(problems)}" }
   }
 
   ending

@@ -6,6 +6,7 @@ import system { FakeDisk, FakeEnv, FakeLog, FakeStdin, FakeStdout }
 import tasks
 import unix { FakeTerminal }
 import ./helpers { loop_of, song_of }
+import ./screens { Screen }
 
 with Env = FakeEnv { vars: Map(), arguments: ["set", "--blank"] },
   Fs, Disk, FileInfo, FileControl = FakeDisk.new(),
@@ -173,6 +174,19 @@ test "a note list that fails doesn't take the next one with it" {
   Fs.denied = ["set/notes.csv"]
   Stdin.after(1s, "cwWq")
   expect main() == 1 and io.exists("set/notes-bar-1.csv")
+}
+
+test "the warning about a note list stays until that list is saved" {
+  io.make_folders("set")
+  var screen = Screen(sample.blank())
+  for is_denied in [true, false] {
+    Fs.denied = if is_denied { ["set/notes.csv"] } else { [] }
+    _ = screen.press("wW")
+    var state = State { app: screen.state, saved: sample.blank() }
+    save_lists("set", edit state)
+    screen.state = state.app
+    expect screen.press("l").contains("The note list wasn't saved") == is_denied
+  }
 }
 
 type ListKey = whole | passage | note | move

@@ -65,6 +65,10 @@ fn title_line(song: Song) {
 
 fn status_line(state: App) {
   if state.save_problem is some(problem) { ui.label("Not saved: {problem}", style: styles.bad) }
+  if state.list_problems.values().last() is some(problem) {
+    ui.text("The note list wasn't saved: {problem}", style: styles.bad)
+  }
+
   match state.notice {
     some(:news(text)) => ui.text(text, style: styles.good)
     some(:problem(text)) => ui.text(text, style: styles.bad)
