@@ -27,23 +27,37 @@ def read_for(terminal, seconds):
     return output
 
 
-def check_stop(folder, stop_signal, is_list_begun):
-    # With one voice, the check after the edit ends before the autosave is due. With 64 it's slow.
-    pid, terminal = open_piece(folder, {"voices": 1 if is_list_begun else 64, "loops": loops})
-    try:
-        if is_list_begun:
-            wait_for(terminal, "Checked only the first")
-            os.write(terminal, b"dw")
-            deadline = time.monotonic() + 60
-            while not any("notes.csv" in name for name in os.listdir(folder)):
-                assert time.monotonic() < deadline, "the list wasn't begun"
-                read_for(terminal, 0.05)
-            assert first_saved_pitch(folder) == 62, "the edit has to wait for the list"
-        else:
-            wait_for(terminal, "Checking")
-            os.write(terminal, b"dw")
-            wait_for(terminal, "Saving the note list")
+def wait_for_list(folder, terminal):
+    deadline = time.monotonic() + 60
+    while not any("notes.csv" in name for name in os.listdir(folder)):
+        assert time.monotonic() < deadline, "the list wasn't begun"
+        read_for(terminal, 0.05)
+    assert first_saved_pitch(folder) == 62, "the edit has to wait for the list"
 
+
+def begin_list(folder, terminal):
+    wait_for(terminal, "Checked only the first")
+    os.write(terminal, b"dw")
+    wait_for_list(folder, terminal)
+
+
+def ask_during_check(_folder, terminal):
+    wait_for(terminal, "Checking")
+    os.write(terminal, b"dw")
+    wait_for(terminal, "Saving the note list")
+
+
+def quit_before_list(folder, terminal):
+    wait_for(terminal, "Checked only the first")
+    os.write(terminal, b"dwq")
+    wait_for_list(folder, terminal)
+
+
+def check_stop(prepare, voices, stop_signal):
+    folder = prepare.__name__
+    pid, terminal = open_piece(folder, {"voices": voices, "loops": loops})
+    try:
+        prepare(folder, terminal)
         os.kill(pid, stop_signal)
         output = read_for(terminal, 30)
     finally:
@@ -57,5 +71,7 @@ def check_stop(folder, stop_signal, is_list_begun):
     assert os.listdir(folder) == ["table.json"], "part of the list was left behind"
 
 
-check_stop("begun", signal.SIGTERM, is_list_begun=True)
-check_stop("waiting", signal.SIGHUP, is_list_begun=False)
+# With one voice, the check after the edit ends before the autosave is due. With 64 it's slow.
+check_stop(begin_list, 1, signal.SIGTERM)
+check_stop(ask_during_check, 64, signal.SIGHUP)
+check_stop(quit_before_list, 1, signal.SIGINT)
