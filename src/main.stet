@@ -5,7 +5,9 @@
 import cli
 import io
 import screen_io { ScreenIo }
+import sockets
 import system
+import tasks
 import terminal
 import extra/term_ui as ui
 import ./app { App }
@@ -83,7 +85,11 @@ fn autosave(folder: Path, edit state: State) {
 }
 
 fn save_list(folder: Path, edit app: App, extent: Extent) {
-  while not app.survey.is_finished() { app.work() }
+  while not app.survey.is_finished() {
+    if not tasks.yield_now() { return }
+    app.work()
+  }
+
   passage = extent.passage(app.survey)
   _ = app.list_problems.swap_remove(passage.file_name)
   count = piece.save_note_list(folder, app.survey, passage) catch e {
@@ -165,13 +171,24 @@ fn run(folder: Path, starting_song: Song) -> Ending {
   }
 
   var state = State { app: App.new(saved else starting_song), saved }
-  ending = run_on_screen(folder, edit state) catch e {
+  var ending = run_on_screen(folder, edit state) catch e {
     save_if_edited(folder, edit state)
     fail Failure { message: "can't use the terminal: {e}" }
   }
 
   save_or_print(folder, edit state)
-  if ending is not :signaled { save_lists(folder, edit state) }
+  if ending is not :signaled {
+    // Catching the signal lets a list that it stops remove its temporary file.
+    (_, received) = sockets.until_signal([:int, :term, :hup], time_to_stop, () => {
+      save_lists(folder, edit state)
+    })
+
+    if received is some(signal) {
+      Signals.exit_with_signal(signal)
+      ending = :signaled
+    }
+  }
+
   if not state.app.list_problems.is_empty() {
     problems = state.app.list_problems.values().join("; ")
     fail Failure { message: "can't save the note list: {system.unquoted_line(problems)}" }
