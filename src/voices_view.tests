@@ -95,3 +95,25 @@ test "if an edit shortens the span, the playhead moves on from where it's shown"
   expect screen.press("L[[[X").contains("bar 1.2.4")
   expect screen.press("[[[[").contains("bar 1.1.4") and screen.press("h").contains("bar 1.1.3")
 }
+
+// The cycle takes several slices to check, and has two cuts, of which the last is in bar 6,202.
+fn editing_far_in() -> Screen {
+  loops = [loop_of("a", 313, [(312, 1, 1)]), loop_of("b", 317, [(311, 1, 2), (316, 1, 2)])]
+  var screen = Screen(song_of(1, loops + List.filled(30, loop_of("c", 1, []))))
+  _ = screen.settle()
+  expect screen.press("j6000\rT").contains("Checking…")
+  screen
+}
+
+test "just after an edit, W still means the bars that I was looking at" {
+  var screen = editing_far_in()
+  _ = screen.press("W")
+  _ = screen.settle()
+  expect screen.state.wanted_lists[0].passage(screen.state.survey).file_name == "notes-bar-6000.csv"
+}
+
+test "just after an edit, no key loses my place or says that there's no cut" {
+  var screen = editing_far_in()
+  expect screen.press(each("h", "l", "H", "L", "n", "p")).contains("Still checking")
+  expect screen.settle().contains("Voices at bar 6000.1.1")
+}
