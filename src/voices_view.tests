@@ -1,6 +1,9 @@
 import ./helpers { loop_of, song_of, surveyed }
+import ./model { Drawn }
 import ./sample
 import ./screens { Screen }
+import ./editor
+import ./note_list
 
 fn clash() -> Screen {
   Screen(song_of(1, [loop_of("a", 8, [(0, 4, 1)]), loop_of("b", 8, [(2, 2, 2)])]))
@@ -116,4 +119,42 @@ test "just after an edit, no key loses my place or says that there's no cut" {
   var screen = editing_far_in()
   expect screen.press(each("h", "l", "H", "L", "n", "p")).contains("Still checking")
   expect screen.settle().contains("Voices at bar 6000.1.1")
+}
+
+// Returns where the playhead and the cursor are once the check ends, and which list is then saved.
+fn outcome(edit screen: Screen) -> (Size, editor.Cursor, List<note_list.Passage>) {
+  _ = screen.settle()
+  state = screen.state
+  (
+    state.playhead(),
+    state.editor.cursor,
+    state.wanted_lists.map(list => list.passage(state.survey)),
+  )
+}
+
+test "during a check, a key does what it would after it, or nothing and says so" (
+  drawn: Drawn,
+  checked: u8,
+  place: u8,
+) {
+  song = drawn.song()
+  key = each("h", "l", "H", "L", "n", "p", "w", "W", "j3\r")
+  var late = Screen(song)
+  late.state.wanted_step = Int(place) * 37 % 70  // Generated numbers are mostly small.
+
+  var early = copy late
+  early.state.survey = Survey.new(song)
+  for _ in 0..=Int(checked) * 37 % 70 { _ = early.state.survey.advance(1) }
+
+  if early.press(key).contains("Still checking") {
+    expect not early.state.survey.is_finished() and key != "w" and key != "W"
+    if key != "n" and key != "p" {
+      expect early.state.survey.span() <= max(late.state.wanted_step + 16, 32)
+    }
+  } else {
+    _ = late.press(key)
+    expect early.state.notice == late.state.notice
+  }
+
+  expect outcome(edit early) == outcome(edit late)
 }
