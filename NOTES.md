@@ -28,6 +28,8 @@
 - The damage "in each cycle" is that of a cycle once the music repeats. The checked span starts in
   silence and can be longer, so its list of cuts can have a different count.
 - After the checked span the same notes are cut, but they may be in other voices.
+- The playhead keeps its place through an edit. Until the new check has got far enough, a key that
+  moves it is refused, and `W` waits.
 - A suggestion is one change. A loop gets at most one shift, and a note one new length.
 - Shifts that would only move the same clashes to another time aren't suggested. So a loop whose
   length shares no factor with the others is never shifted.
@@ -35,7 +37,8 @@
   note loses more than half only if nothing gentler helps, and a shorter note has to save a cut.
 - If the cycle is too long, suggestions are judged on the checked span alone.
 - A note list follows its last notes to their ends as if the loops went on, so it may show a cut just
-  after its span. A list of 16 bars begins with the notes that are held into them.
+  after its span. A list of 16 bars begins with the notes that are held into them, and has fewer
+  bars near either end of the checked span.
 - Saving a note list replaces the earlier one of that name without asking.
 - Keys wait while a note list is written, so the table is saved first. After `q` or Ctrl-C, the lists
   that were asked for are finished. A signal gives them up, and any earlier files stay.

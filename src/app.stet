@@ -80,7 +80,17 @@ pub fn App.next_pane(edit self) { @pane = Pane.all[(Int(@pane) + 1) % Pane.all.s
 // Returns the step that's being looked at, which is always in the checked span.
 pub fn App.playhead(self) -> Size { min(@wanted_step, @survey.span() - 1) }
 
+// Says whether it's too soon to tell what's on this step, or whether the span will have it at all.
+fn App.is_ahead_of_check(self, step: Int) -> Bool {
+  not @survey.is_finished() and step >= @survey.span()
+}
+
+fn App.ask_to_wait(edit self) {
+  @notice = :problem("Still checking. Try that again once the check has got there.")
+}
+
 pub fn App.move_playhead(edit self, steps: Int) {
+  if @is_ahead_of_check(@wanted_step + max(steps, 0)) { return @ask_to_wait() }
   @wanted_step = (@playhead() + steps).clamp(0, @survey.span() - 1)
 }
 
@@ -110,13 +120,17 @@ fn App.go_to_cut(edit self, found: Cut?) {
 
 fn App.first_cut_from(self, step: Size) -> Cut? { replay.cuts_from(@survey, step, 1).first() }
 
-// These two go round the ends of the checked span.
+// These two go round the ends of the checked span, once it's known where that ends.
 pub fn App.next_cut(edit self) {
-  @go_to_cut(@first_cut_from(@playhead() + 1) else @first_cut_from(0))
+  later = @first_cut_from(@playhead() + 1)
+  if later is none and not @survey.is_finished() { return @ask_to_wait() }
+  @go_to_cut(later else @first_cut_from(0))
 }
 
 pub fn App.previous_cut(edit self) {
+  if @is_ahead_of_check(@wanted_step) { return @ask_to_wait() }
   earlier = replay.last_cut_before(@survey, @playhead())
+  if earlier is none and not @survey.is_finished() { return @ask_to_wait() }
   @go_to_cut(earlier else replay.last_cut_before(@survey, @survey.span()))
 }
 
@@ -167,6 +181,8 @@ fn App.jump_to_bar(edit self, number: Int?) {
   bars = @survey.span().ceil_div(timing.steps_per_bar)
   if number is some(bar) and 1 <= bar <= bars {
     @wanted_step = (bar - 1) * timing.steps_per_bar
+  } else if not @survey.is_finished() {
+    @ask_to_wait()
   } else {
     @notice = :problem("The checked span has bars 1 to {bars.with_commas()}.")
   }

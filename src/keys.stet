@@ -56,7 +56,7 @@ fn press(edit state: App, key: Key, mods: Mods) {
     :char(' ') => state.is_playing = not state.is_playing
     :char('s') => state.open_advice()
     :char('w') => state.ask_for_list(:checked_span)
-    :char('W') => state.ask_for_list(:around(state.playhead()))
+    :char('W') => state.ask_for_list(:around(state.wanted_step))
     :char('?') => state.is_showing_keys = true
     :char('r') => state.ask(:loop_name)
     :char('j') => state.ask(:bar)
