@@ -93,6 +93,12 @@ test "if the cycle is too long, suggestions are judged on the checked span" {
   expect found[0].after.cuts() == 1 and found[0].after.lost_steps == 1
 }
 
+test "an empty loop doesn't let a shift hide a clash beyond the checked span" {
+  // The Pad and the Bass meet once in 104 steps however they're shifted.
+  loops = [loop_of("Pad", 8, [(0, 1, 1)]), loop_of("Bass", 13, [(0, 1, 2)]), loop_of("new", 16, [])]
+  expect suggestions(song_of(1, loops), limit: 30).is_empty()
+}
+
 test "a trial stops at the same limit as the check" {
   // In 100 steps, the Bass starts with the Pad on 0, 35 and 70, and inside it on 21, 56 and 91.
   loops = [loop_of("Pad", 5, [(0, 2, 1)]), loop_of("Bass", 7, [(0, 1, 2)]), loop_of("c", 101, [])]
