@@ -126,3 +126,28 @@ test "in a span of a longer cycle, each suggestion does what it promised, and no
     for at, priority in cuts { expect priority <= cuts_before[at] }
   }
 }
+
+// Says whether `later` asks for the same voices as `song` does from this step on. A pitch makes no
+// difference to what's cut.
+fn is_song_from(song: Song, step: Int, later: Song) -> Bool {
+  for column, pattern in song.loops {
+    for row, note in later.loops[column].rows {
+      original = pattern.rows[(step + row) % pattern.rows.size]
+      if note?.length != original?.length or note?.priority != original?.priority { return false }
+    }
+  }
+
+  true
+}
+
+test "no suggested shift just moves the whole piece to another time" (drawn: Drawn, steps: u8) {
+  // These loops are empty, or repeat before their ends, with or without the same pitches.
+  var pulse = loop_of("pulse", 12, [(0, 2, 2), (3, 2, 2), (6, 2, 2), (9, 2, 2)])
+  pulse.rows[6] = Note { pitch: each(60, 61), length: 2, priority: 2 }
+  song = with_loop_added(drawn.song(), each(pulse, loop_of("empty", 60, [])))
+  for suggestion in suggestions(song, limit: steps % 11 + 1) {
+    if suggestion.change is not :shift(..) { continue }
+    shifted = suggestion.change.applied_to(song)
+    for step in 0..model.common_cycle { expect not is_song_from(song, step, shifted) }
+  }
+}
