@@ -32,7 +32,7 @@
   moves it is refused, and `W` waits.
 - A suggestion is one change. A loop gets at most one shift, and a note one new length.
 - Shifts that would only move the same clashes to another time aren't suggested. So a loop whose
-  length shares no factor with the others is never shifted.
+  rhythm's length shares no factor with the others' is never shifted. An empty loop has no rhythm.
 - The lengths that are tried are one and two steps less, three quarters, and then repeated halves. A
   note loses more than half only if nothing gentler helps, and a shorter note has to save a cut.
 - If the cycle is too long, suggestions are judged on the checked span alone.

@@ -1,7 +1,7 @@
 // Looks for one shift or one shorter note that reduces the damage. Each idea gets a survey of its
 // own, so the numbers that it promises are the ones that the player will see.
 import ./damage { Damage, is_no_worse }
-import ./song { Length, Note, Song, common_period }
+import ./song { Length, Loop, Note, Song, common_period }
 import ./survey { Limit, Survey, figures_are_true, is_damage_of }
 
 pub type Change = shift(column: Size, steps: Int) | shorten(column: Size, row: Size, length: Length)
@@ -32,15 +32,27 @@ pub fn Change.applied_to(self, song: Song) -> Song {
   }
 }
 
+// Returns after how many steps the loop asks for the same voices again. That's less than its size
+// if it's empty or repeats itself, whatever the pitches are.
+fn rhythm_period(pattern: Loop) -> Int {
+  rhythm = pattern.rows.map(row => row.map(note => (note.length, note.priority)))
+  for steps in 1..rhythm.size {
+    if rhythm.size % steps == 0 and rhythm[steps..] == rhythm[..rhythm.size - steps] {
+      return steps
+    }
+  }
+
+  rhythm.size
+}
+
 // Shifting a loop by a multiple of this only moves the same clashes to another time, because the
-// loops would have reached that arrangement anyway. It's 1 if its length shares no factor with the
+// loops would have reached that arrangement anyway. It's 1 if its period shares no factor with the
 // others.
-fn idle_shift(song: Song, column: Size) -> Int {
-  size = song.loops[column].rows.size
+fn idle_shift(periods: [Int], column: Size) -> Int {
   var steps = 1
-  for other, pattern in song.loops {
+  for other, period in periods {
     if other == column { continue }
-    steps = common_period(steps, size.gcd(pattern.rows.size)) else panic("it divides the size")
+    steps = common_period(steps, periods[column].gcd(period)) else panic("it divides the period")
   }
 
   steps
@@ -60,8 +72,9 @@ fn shorter_lengths(length: Length) -> List<Length> {
 // The smallest changes to each target come first, and win ties.
 fn ideas_for(song: Song) -> List<Change> {
   var ideas = List<Change>()
+  periods = song.loops.map(pattern => rhythm_period(pattern))
   for column in 0..song.loops.size {
-    idle = idle_shift(song, column)
+    idle = idle_shift(periods, column)
     for steps in 1..=idle / 2 {
       ideas.push(:shift(column, steps))
       if steps * 2 < idle { ideas.push(:shift(column, -steps)) }
