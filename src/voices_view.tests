@@ -55,6 +55,18 @@ test "playing moves at the tempo, and goes round the cycle" {
   }
 }
 
+test "playing keeps time at a tempo whose step isn't a whole number of milliseconds" {
+  // At 297 beats a minute, 99 steps take five seconds.
+  var screen = Screen(Song { ..song_of(1, [loop_of("a", 200, [])]), tempo: 297 })
+  _ = screen.press(" ")
+  for _ in 0..501 {
+    screen.session.advance(10ms)
+    _ = screen.frame()
+  }
+
+  expect screen.state.playhead() == 99
+}
+
 test "playing stops at the end of a partly checked cycle, and doesn't go round" {
   var screen = clash()
   screen.state.survey = surveyed(screen.state.editor.song, 5)
