@@ -67,6 +67,24 @@ test "playing keeps time at a tempo whose step isn't a whole number of milliseco
   expect screen.state.playhead() == 99
 }
 
+test "at any tempo, a quarter of a minute of playing is that many steps" (tempo: song.Tempo) {
+  var screen = Screen(Song { ..song_of(1, [loop_of("a", 301, [])]), tempo }, (20, 5))
+  _ = screen.press(" ")
+
+  // These come to 14,999 ms.
+  for _ in 0..283 {
+    for pause in [26ms, 27ms] {
+      screen.session.advance(pause)
+      _ = screen.frame()
+    }
+  }
+
+  expect screen.state.playhead() == tempo - 1
+  screen.session.advance(2ms)
+  _ = screen.frame()
+  expect screen.state.playhead() == tempo
+}
+
 test "playing stops at the end of a partly checked cycle, and doesn't go round" {
   var screen = clash()
   screen.state.survey = surveyed(screen.state.editor.song, 5)
