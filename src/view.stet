@@ -31,7 +31,7 @@ pub fn show(edit state: App) {
   keys.listen(edit state)
   dialogs.show(edit state)
   if state.has_work() and ui.every("work", 1ms) { state.work() }
-  step_time = Duration.from_ms(timing.milliseconds(1, state.editor.song.tempo))
+  step_time = 1m / (state.editor.song.tempo * timing.steps_per_beat)
   if state.is_playing and ui.every("play", step_time) { state.play_step() }
 }
 
