@@ -13,6 +13,12 @@ test "the cuts are listed from the playhead, with how much of each note was hear
   expect screen.press("lll").contains("None from here on.")
 }
 
+test "a row from 1,000 on doesn't run into the pitch" {
+  loops = [loop_of("Pad", 1200, [(1100, 1, 1)]), loop_of("Bass", 1200, [(1100, 1, 2)])]
+  var screen = Screen(song_of(1, loops))
+  expect screen.press("i").contains("row 1101 C4")
+}
+
 test "the line-ups are those of the loop under the cursor" {
   var screen = Screen(sample.loops())
   text = screen.press("ii\tLLL")
