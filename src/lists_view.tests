@@ -19,6 +19,19 @@ test "a row from 1,000 on doesn't run into the pitch" {
   expect screen.press("i").contains("row 1101 C4")
 }
 
+test "the cells of a cut stay apart, however wide they are" {
+  row = each(0, 9, 99, 999, 9999)
+  (name, shown) = each(("a", "a"), ("Tambourine", "Tambourine"), ("Glockenspiel", "Glockensp…"))
+  (pitch, pitch_name) = each((60, "C4"), (1, "C#-1"))
+  note = song.Note { pitch, length: 999, priority: 1 }
+  loops = [loop_of(name, 11_000, []).with_row(row, note), loop_of("b", 11_000, [(row + 998, 1, 2)])]
+  var screen = Screen(song_of(1, loops))
+  line =
+    screen.press("i").lines().first_where(line => line.contains("heard")) else panic("it's cut")
+  expect line.words().list()[2..].join(" ")
+    == "{shown} row {row + 1} {pitch_name} priority 1 heard 998 of 999"
+}
+
 test "the line-ups are those of the loop under the cursor" {
   var screen = Screen(sample.loops())
   text = screen.press("ii\tLLL")
