@@ -35,7 +35,7 @@ pub fn draw_cuts(edit frame: Frame, state: App) {
       + timing.clock(cut.step, survey.song.tempo).pad_start(14)
     frame.put(0, index + 1, "{when}  ", styles.plain)
     frame.append(name_cell(survey.song.loops[strike.column].name), styles.of_loop(strike.column))
-    frame.append("row {strike.row + 1}".pad_end(8), styles.plain)
+    frame.append("row {strike.row + 1} ".pad_end(8), styles.plain)
     frame.append(song.pitch_name(strike.note.pitch).pad_end(5), styles.of_loop(strike.column))
     frame.append("priority {strike.note.priority}  ", styles.faint)
     frame.append(outcome_text(cut), styles.bad)
