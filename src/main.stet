@@ -69,6 +69,8 @@ fn save_or_print(folder: Path, edit state: State) {
 
 // An edit that was undone counts, since the folder may hold the table from before the undo.
 fn save_if_edited(folder: Path, edit state: State) {
+  claim if (old state.app.editor).has_history() { save_or_print called }
+
   if state.app.editor.has_history() { save_or_print(folder, edit state) }
 }
 

@@ -15,6 +15,8 @@ pub fn load_table(folder: Path) -> Song? {
 pub fn table_text(song: Song) -> Text { json.pretty(json.encode(song)) }
 
 pub fn save_table(folder: Path, song: Song) {
+  claim if succeeds { io.save returned _ }
+
   io.save("{folder}/table.json", "{table_text(song)}\n")
 }
 
