@@ -8,6 +8,15 @@
   priority is below that of every sounding note, it's never heard, and it counts as cut.
 - Notes that start on the same step are equally old. Here they're sent from left to right, so of two
   with the same priority, the one on the left gives way.
+- If the cycle is too long, should shifts be suggested at all? They're judged on the checked span,
+  so one can look better just by moving a clash beyond it. With one voice, loops of 1,008, 1,013 and
+  1,008 rows and a one-step note in each, a shift can promise 1 cut for 2 while the whole cycle
+  still has 2. The alternative is to suggest only shorter notes there.
+- Should a suggestion be turned down if it harms the first cycles? It's judged once the music
+  repeats, so it can cut 1 note for 3 from then on, and yet lose 5 steps for 1 in the first cycle.
+  The alternative is to require that the opening is no worse too, which leaves fewer suggestions.
+- What should happen if table.json is changed by hand while the piece is open? The next edit saves
+  over it without a word. The alternatives are to read it again, or to stop saving and ask.
 
 ## Rules that must always hold
 1. No more notes sound at once than the synthesizer has voices.
@@ -15,9 +24,12 @@
    oldest.
 3. A note that's held across the end of its loop, or of the whole cycle, keeps its voice.
 4. I'm never told that more was checked than really was. If the cycle is too long, I'm told the span.
-5. A suggestion never makes things worse, and taking it gives the numbers that it promised.
-6. The note list for rehearsal says what the synthesizer would really play, and when.
-7. My table isn't lost: not by quitting, not by a failed save, and not to another copy of the program.
+5. A suggestion never makes the repeating cycle worse, or the checked span if the cycle is too long.
+   Taking it gives the numbers that it promised.
+6. The note list for rehearsal says what the synthesizer would really play, and when. If it
+   can't be saved, I'm told.
+7. My table isn't lost: not by quitting or a signal, not by a failed save, and not to another copy
+   of the program.
 
 ## Other rules that a player would notice
 - All loops start on step 1 of bar 1, in four-four time. A loop of only rests counts in the cycle.
@@ -31,22 +43,20 @@
 - The playhead keeps its place through an edit. Until the new check has got far enough, a key that
   moves it is refused, and `W` waits.
 - A suggestion is one change. A loop gets at most one shift, and a note one new length.
-- Shifts that would only move the same clashes to another time aren't suggested. So a loop whose
+- Shifts that would only move the whole piece to another time aren't suggested. So a loop whose
   rhythm's length shares no factor with the others' is never shifted. An empty loop has no rhythm.
 - The lengths that are tried are one and two steps less, three quarters, and then repeated halves. A
   note loses more than half only if nothing gentler helps, and a shorter note has to save a cut.
-- If the cycle is too long, suggestions are judged on the checked span alone.
 - A note list follows its last notes to their ends as if the loops went on, so it may show a cut just
   after its span. A list of 16 bars begins with the notes that are held into them, and has fewer
   bars near either end of the checked span.
 - Saving a note list replaces the earlier one of that name without asking.
-- Keys wait while a note list is written, so the table is saved first. After `q` or Ctrl-C, the lists
-  that were asked for are finished. A signal gives them up, and any earlier files stay.
+- Keys wait while a note list is written, so the table is saved first. After `q` or Ctrl-C, the
+  lists that were asked for are finished. A signal gives them up, and any earlier files stay.
 - If a note list can't be saved, the screen says so until that file is. If it still isn't at the
   end, it's named, and the exit code is 1.
 - The table is saved within half a second of an edit, and at the end. If that last save fails, the
   table is printed and the exit code is 1. Undo doesn't outlast the program.
 - If the terminal can't be used, the table is only saved if there was an edit, even an undone one.
 - A piece can be open in only one copy of the program. A table.json that can't be read is left
-  alone, and the program doesn't start. One that's changed by hand while it's open is saved over at
-  the next edit.
+  alone, and the program doesn't start. The same goes for a link that leads out of the folder.
