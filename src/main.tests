@@ -5,7 +5,8 @@ import sockets { FakeSignals }
 import system { FakeDisk, FakeEnv, FakeLog, FakeStdin, FakeStdout }
 import tasks
 import unix { FakeTerminal }
-import ./helpers { loop_of, song_of }
+import extra/tui
+import ./helpers { loop_of, song_of, with_loop_added }
 import ./screens { Screen }
 
 with Env = FakeEnv { vars: Map(), arguments: ["set", "--blank"] },
@@ -271,4 +272,121 @@ test "if the terminal fails, the last edit is saved, even if it's an undo of all
   state.app.change((edit editing) => editing.undo())
   save_if_edited("set", edit state)
   expect piece.load_table("set") == sample.blank()
+}
+
+fn screen_text() -> Text {
+  var pane = tui.Pane.new(80, 24, 0)
+  _ = pane.push(Stdout.out)
+  pane.frame(0).text()
+}
+
+fn write_outside(name: Str, contents: Str) { Fs.write_file("set/{name}", contents.bytes) }
+
+// Returns the name and the contents of each kept file, in order of name.
+fn kept_files() -> List<(Text, Text)> {
+  io.list_names("set")
+    .filter(name => name.starts_with("table-kept"))
+    .map(name => (name, Fs.files["set/{name}"].utf8_lossy()))
+}
+
+fn logged(text: Str) -> Int { Log.lines.count(line => line.contains(text)) }
+
+fn saved_table() -> Song { json.decode_saved<Song>(Fs.files["set/table.json"]) }
+
+fn blank_at(tempo: song.Tempo) -> Song { Song { ..sample.blank(), tempo } }
+
+const blank_text = piece.table_text(sample.blank())
+const hand_edit = piece.table_text(with_loop_added(sample.blank(), loop_of("Mine", 3, [])))
+
+// Runs the program on a saved piece, and returns its exit code. `act` begins once the piece is
+// open. The first of `turns` is typed just after that, and the others follow a second apart.
+fn run_while<E>(turns: [Str], act: concurrent fn() fails E) -> u8 {
+  run_as_written()
+  write_outside("table.json", blank_text)
+  for at, keys in turns { Stdin.after(1100ms + 1s * at, keys) }
+  (exit_code, _) = tasks.all(main, () => {
+    next_turn()
+    act()
+  })
+
+  exit_code
+}
+
+fn next_turn() { _ = tasks.sleep(1s) }
+
+test "a loop that I add by hand is kept, once, and I'm told where" {
+  exit_code = run_while(["T", screens.down, "Tq"], () => {
+    write_outside("table.json", hand_edit)
+    for _ in 0..2 {
+      next_turn()
+      expect kept_files() == [("table-kept-1.json", hand_edit)] and saved_table() == blank_at(121)
+      expect screen_text().contains("table.json was changed outside")
+      expect screen_text().contains("table-kept-1.json") and not screen_text().contains("Mine")
+    }
+  })
+
+  expect exit_code == 0 and kept_files().size == 1 and saved_table() == blank_at(122)
+  expect Log.lines.size == 1 and logged("table-kept-1.json") == 1
+}
+
+test "the last save keeps even half a table, under the lowest free name" {
+  write_outside("table-kept-1.json", "one")
+  write_outside("table-kept-3.json", "three")
+  (keys, expected_code) = each(("Tq", 0), ("T\x03", 130), ("T", 130))
+  if keys == "T" { Signals.after(1200ms, each(:term, :hup, :int)) }
+  exit_code = run_while([keys], () => write_outside("table.json", `{ half done`))
+  expect kept_files() == [
+    ("table-kept-1.json", "one"),
+    ("table-kept-2.json", `{ half done`),
+    ("table-kept-3.json", "three"),
+  ]
+
+  expect saved_table() == blank_at(121) and exit_code == u8(expected_code)
+  expect Log.lines.size == 1 and logged("table-kept-2.json") == 1
+}
+
+test "a table that appears in a new piece before its first save is kept" {
+  run_as_written()
+  Stdin.after(2s, "q")
+  _ = tasks.all(main, () => {
+    _ = tasks.sleep(300ms)
+    expect not Fs.files.has("set/table.json")
+    write_outside("table.json", hand_edit)
+  })
+
+  expect kept_files() == [("table-kept-1.json", hand_edit)] and saved_table() == sample.blank()
+}
+
+test "with nothing to save, my hand edit stays where it is" {
+  exit_code = run_while(["w", "q"], () => write_outside("table.json", hand_edit))
+  expect exit_code == 0 and Fs.files["set/table.json"] == hand_edit
+  expect kept_files().is_empty() and Log.lines.is_empty()
+}
+
+test "the same bytes, or a missing file, need no keeping" {
+  exit_code = run_while(["T", "q"], () => {
+    io.remove("set/table.json")
+    if each(true, false) { write_outside("table.json", blank_text) }
+    next_turn()
+    expect saved_table() == blank_at(121) and not screen_text().contains("outside")
+  })
+
+  expect exit_code == 0 and kept_files().is_empty() and Log.lines.is_empty()
+}
+
+test "a hand edit that can't be read or kept is left alone, and the save fails" {
+  exit_code = run_while(["T", "q"], () => {
+    write_outside("table.json", hand_edit)
+    match each(0..3) {
+      0 => Fs.denied = ["set/table.json"]
+      1 => Fs.denied = ["set/table-kept-1.json"]
+      else => Fs.max_file_size = hand_edit.size - 1  // The screen's table would fit.
+    }
+
+    next_turn()
+    expect screen_text().contains("Not saved") and not screen_text().contains("outside")
+  })
+
+  expect exit_code == 1 and Stdout.out.contains(`"tempo": 121`)
+  expect Fs.files["set/table.json"] == hand_edit and kept_files().is_empty()
 }
