@@ -390,3 +390,96 @@ test "a hand edit that can't be read or kept is left alone, and the save fails" 
   expect exit_code == 1 and Stdout.out.contains(`"tempo": 121`)
   expect Fs.files["set/table.json"] == hand_edit and kept_files().is_empty()
 }
+
+type Outside = nothing | write(Bool) | restore_first | touch | delete | take_name(Bool) | free_name
+type Turn { outside: Outside, is_edited: Bool }
+
+test "whatever I do in the folder between saves, just my own versions are kept" (turns: [Turn; 8]) {
+  keys = turns.map(turn => if turn.is_edited { "T" } else { "l" }) + ["q"]
+  exit_code = run_while(keys.map(key => key[..]), () => {
+    var kept = Map<Text, Text>(), named = List<Text>(), tempo = 120
+    var on_disk: Text? = blank_text, programs_own = copy blank_text
+    for turn in turns {
+      match turn.outside {
+        :nothing | :touch => {}
+        :write(is_valid) => on_disk = if is_valid { hand_edit } else { "" }
+        :restore_first => on_disk = blank_text
+        :delete => on_disk = none
+        :take_name(is_second) => {
+          name = "table-kept-{if is_second { 2 } else { 3 }}.json"
+          kept[name] = "mine"
+          write_outside(name, "mine")
+        }
+        :free_name => {
+          _ = kept.swap_remove("table-kept-1.json")
+          io.remove("set/table-kept-1.json")
+        }
+      }
+
+      if turn.outside is not :nothing {
+        io.remove("set/table.json")
+        if on_disk is some(text) { write_outside("table.json", text) }
+      }
+
+      if turn.is_edited {
+        if on_disk is some(text) and text != programs_own {
+          var number = 1
+          while kept.has("table-kept-{number}.json") { number += 1 }
+          kept["table-kept-{number}.json"] = text
+          named.push("table-kept-{number}.json")
+        }
+
+        tempo += 1
+        programs_own = "{piece.table_text(blank_at(tempo))}\n"
+        on_disk = programs_own
+      }
+
+      next_turn()
+      expect Fs.files.get("set/table.json")?.utf8_lossy() == on_disk
+      expect Map.of_pairs(kept_files()) == kept
+      expect screen_text().contains(named.last() else "outside") == not named.is_empty()
+    }
+
+    next_turn()
+    expect Log.lines.size == named.size
+    for at, name in named { expect Log.lines[at].contains(name) }
+  })
+
+  expect exit_code == 0
+}
+
+// A save that keeps a file makes fewer calls on the disk than this.
+const calls_in_a_save = 60
+
+test "wherever a save fails, the next keeps a hand edit once, and nothing of its own" {
+  is_changed = each(true, false)
+  failing_call = each(0..=calls_in_a_save)
+
+  // The second edit comes before the save is tried again, or long after.
+  Stdin.after(each(1700ms, 2900ms), "T")
+  exit_code = run_while(["T", "", "q"], () => {
+    if is_changed { write_outside("table.json", hand_edit) }
+    Fs.failing_calls = [failing_call]
+    next_turn()
+    if failing_call == calls_in_a_save { expect not Fs.failing_calls.is_empty() }
+    Fs.failing_calls = []
+  })
+
+  expect exit_code == 0 and saved_table() == blank_at(122)
+  expect kept_files() == if is_changed { [("table-kept-1.json", hand_edit)] } else { [] }
+  expect Log.lines.size == kept_files().size and logged("table-kept-1.json") == Log.lines.size
+}
+
+test "a hand edit survives a power cut at any point of a save, or of one that's tried again" {
+  exit_code = run_while(["T", "q"], () => {
+    io.save("set/table.json", hand_edit)
+    io.sync_parent("set")
+    Fs.failing_changes = [each(0..8)]
+    Disk.power_loss_after = each(0..24)
+  })
+
+  Disk.restart(each(0..4))
+  expect Fs.files["set/table.json"] == hand_edit
+    or kept_files().has(("table-kept-1.json", hand_edit))
+  expect exit_code == 1 or saved_table() == blank_at(121)
+}
