@@ -15,8 +15,6 @@
 - Should a suggestion be turned down if it harms the first cycles? It's judged once the music
   repeats, so it can cut 1 note for 3 from then on, and yet lose 5 steps for 1 in the first cycle.
   The alternative is to require that the opening is no worse too, which leaves fewer suggestions.
-- What should happen if table.json is changed by hand while the piece is open? The next edit saves
-  over it without a word. The alternatives are to read it again, or to stop saving and ask.
 
 ## Rules that must always hold
 1. No more notes sound at once than the synthesizer has voices.
@@ -30,6 +28,8 @@
    can't be saved, I'm told.
 7. My table isn't lost: not by quitting or a signal, not by a failed save, and not to another copy
    of the program.
+8. A change that I made to table.json before a save is never lost to that save, and a kept file is
+   never replaced.
 
 ## Other rules that a player would notice
 - All loops start on step 1 of bar 1, in four-four time. A loop of only rests counts in the cycle.
@@ -57,6 +57,8 @@
   end, it's named, and the exit code is 1.
 - The table is saved within half a second of an edit, and at the end. If that last save fails, the
   table is printed and the exit code is 1. Undo doesn't outlast the program.
+- A failed save that's tried again keeps the same outside version only once, unless its kept file
+  has meanwhile been changed or removed. What a failed save left in table.json isn't kept.
 - If the terminal can't be used, the table is only saved if there was an edit, even an undone one.
 - A piece can be open in only one copy of the program. A table.json that can't be read is left
   alone, and the program doesn't start. The same goes for a link that leads out of the folder.

@@ -41,6 +41,7 @@ pub data App {
   answer: Text = "",
   notice: Notice? = none,      // This lasts until the next key.
   save_problem: Text? = none,  // This lasts until a save works.
+  latest_kept: Text? = none,   // The file that has the last change made outside the program.
   // Why a note list wasn't saved, by its file's name. This lasts until that file is.
   list_problems: Map<Text, Text> = Map(),
 }

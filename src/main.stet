@@ -12,7 +12,7 @@ import terminal
 import extra/term_ui as ui
 import ./app { App }
 import ./note_list { Extent }
-import ./piece
+import ./piece { TableFile }
 import ./sample
 import ./song { Song }
 import ./timing
@@ -33,15 +33,15 @@ const save_interval = 500ms
 type Ending = quit | interrupted | signaled
 type Failure { message: LogLine }
 
-// `saved` is the table that the folder holds.
-type State { app: App, saved: Song? }
+// `saved` is the table that was last loaded or saved.
+type State { app: App, saved: Song?, file: TableFile = TableFile.new() }
 
 fn save_changes(folder: Path, edit state: State) {
   // It's only taken as saved if a save of this very table has worked, now or before.
   claim if succeeds {
     state.saved == state.app.editor.song
       and (old state.saved == state.saved
-        or piece.save_table(folder, state.app.editor.song) returned _)
+        or TableFile.save(_, folder, state.app.editor.song) returned _)
   }
 
   claim if fails { state.saved is none }
@@ -50,7 +50,7 @@ fn save_changes(folder: Path, edit state: State) {
   if state.saved != state.app.editor.song {
     // A save that fails may still have replaced the file, so nothing is known until it's done.
     state.saved = none
-    piece.save_table(folder, state.app.editor.song)
+    state.file.save(folder, state.app.editor.song)
     state.saved = state.app.editor.song
   }
 
@@ -78,6 +78,7 @@ fn save_or_warn(folder: Path, edit state: State) {
   claim state.saved == state.app.editor.song or state.app.save_problem is not none
 
   save_changes(folder, edit state) catch e { state.app.save_problem = "{e}" }
+  state.app.latest_kept = state.file.kept.last()
 }
 
 fn autosave(folder: Path, edit state: State) {
@@ -148,7 +149,7 @@ fn run_on_screen(folder: Path, edit state: State) -> Ending {
 
 fn run(folder: Path, starting_song: Song) -> Ending {
   // A table is only saved once the folder's lock was taken, and any table there has been read.
-  claim before piece.save_table(_, _) { io.lock returned _ and piece.load_table returned _ }
+  claim before TableFile.save(_, _, _) { io.lock returned _ and TableFile.load returned _ }
 
   // However the screen closes, the last save is tried.
   claim after run_on_screen(_, _) returned _ { save_or_print called }
@@ -168,11 +169,27 @@ fn run(folder: Path, starting_song: Song) -> Ending {
     fail Failure { message: "can't open the folder: {e}" }
   }
 
-  saved = piece.load_table(folder) catch e {
-    fail Failure { message: "can't read table.json: {e}" }
+  var file = TableFile.new()
+  saved = file.load(folder) catch e { fail Failure { message: "can't read table.json: {e}" } }
+
+  var state = State { app: App.new(saved else starting_song), saved, file }
+  ending = edit_piece(folder, edit state) catch failure {
+    name_kept_files(state.file)
+    fail failure
   }
 
-  var state = State { app: App.new(saved else starting_song), saved }
+  name_kept_files(state.file)
+  ending
+}
+
+fn name_kept_files(file: TableFile) {
+  for name in file.kept {
+    Log.line("sixvoices: table.json was changed outside. That version is kept in {name}")
+  }
+}
+
+// Runs the screen, and then saves what's left to save.
+fn edit_piece(folder: Path, edit state: State) -> Ending {
   var ending = run_on_screen(folder, edit state) catch e {
     save_if_edited(folder, edit state)
     fail Failure { message: "can't use the terminal: {e}" }

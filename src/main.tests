@@ -17,7 +17,14 @@ with Env = FakeEnv { vars: Map(), arguments: ["set", "--blank"] },
   Stdout, Console = FakeStdout.new(),
   Terminal = FakeTerminal.new()
 
-fn first_saved_pitch() -> song.Pitch? { (try piece.load_table("set")).loops[0].rows[0]?.pitch }
+fn load_table() -> Song? {
+  var file = TableFile.new()
+  file.load("set")
+}
+
+fn save_table(song: Song) { io.save("set/table.json", piece.table_text(song)) }
+
+fn first_saved_pitch() -> song.Pitch? { (try load_table()).loops[0].rows[0]?.pitch }
 
 test "q saves and quits, the terminal is put back, and the next run carries on" {
   // If the q were lost, the program would rightly keep running.
@@ -102,7 +109,7 @@ test "after a save fails at any point, the next one puts the file right, even af
   if each(true, false) { state.app.change((edit editing) => editing.undo()) }
   state.app.save_problem = "the disk failed"
   save_changes("set", edit state)
-  expect piece.load_table("set") == state.app.editor.song and state.app.save_problem is none
+  expect load_table() == state.app.editor.song and state.app.save_problem is none
 }
 
 test "w saves the note list, even if the program ends at once" {
@@ -117,8 +124,8 @@ test "w saves the note list, even if the program ends at once" {
 test "W saves the bars around the playhead, and says what it saved" {
   run_as_written()
   io.make_folders("set")
-  piece.save_table("set", song_of(6, [loop_of("a", 32, [(0, 1, 1)]), loop_of("b", 25, [])]))
-  saved = piece.load_table("set") else panic("it was saved")
+  save_table(song_of(6, [loop_of("a", 32, [(0, 1, 1)]), loop_of("b", 25, [])]))
+  saved = load_table() else panic("it was saved")
   var state = State { app: App.new(saved), saved }
   state.app.ask_for_list(:around(19 * 16))
   save_lists("set", edit state)
@@ -141,7 +148,7 @@ test "a list that's asked for during a long check is whole, even if the program 
   // The cycle has 99,221 steps, which take several slices to check, and a note on the last.
   loops = [loop_of("a", 313, []), loop_of("b", 317, [(316, 1, 1)])]
   io.make_folders("set")
-  piece.save_table("set", song_of(64, loops))
+  save_table(song_of(64, loops))
   (keys, exit_code) = each(("wq", 0), ("w\x03", 130))
   Stdin.input = copy keys.bytes
   expect main() == u8(exit_code)
@@ -259,7 +266,7 @@ test "a table that's there but can't be opened isn't replaced by a new one" {
 test "it says so if there's no terminal" {
   Terminal.attached = false
   expect main() == 1 and Log.lines.any(line => line.contains("can't use the terminal"))
-  expect piece.load_table("set") is none
+  expect load_table() is none
 }
 
 test "if the terminal fails, the last edit is saved, even if it's an undo of all the others" {
@@ -271,7 +278,7 @@ test "if the terminal fails, the last edit is saved, even if it's an undo of all
 
   state.app.change((edit editing) => editing.undo())
   save_if_edited("set", edit state)
-  expect piece.load_table("set") == sample.blank()
+  expect load_table() == sample.blank()
 }
 
 fn screen_text() -> Text {
@@ -290,8 +297,6 @@ fn kept_files() -> List<(Text, Text)> {
 }
 
 fn logged(text: Str) -> Int { Log.lines.count(line => line.contains(text)) }
-
-fn saved_table() -> Song { json.decode_saved<Song>(Fs.files["set/table.json"]) }
 
 fn blank_at(tempo: song.Tempo) -> Song { Song { ..sample.blank(), tempo } }
 
@@ -319,13 +324,13 @@ test "a loop that I add by hand is kept, once, and I'm told where" {
     write_outside("table.json", hand_edit)
     for _ in 0..2 {
       next_turn()
-      expect kept_files() == [("table-kept-1.json", hand_edit)] and saved_table() == blank_at(121)
+      expect kept_files() == [("table-kept-1.json", hand_edit)] and load_table() == blank_at(121)
       expect screen_text().contains("table.json was changed outside")
       expect screen_text().contains("table-kept-1.json") and not screen_text().contains("Mine")
     }
   })
 
-  expect exit_code == 0 and kept_files().size == 1 and saved_table() == blank_at(122)
+  expect exit_code == 0 and kept_files().size == 1 and load_table() == blank_at(122)
   expect Log.lines.size == 1 and logged("table-kept-1.json") == 1
 }
 
@@ -341,7 +346,7 @@ test "the last save keeps even half a table, under the lowest free name" {
     ("table-kept-3.json", "three"),
   ]
 
-  expect saved_table() == blank_at(121) and exit_code == u8(expected_code)
+  expect load_table() == blank_at(121) and exit_code == u8(expected_code)
   expect Log.lines.size == 1 and logged("table-kept-2.json") == 1
 }
 
@@ -354,7 +359,7 @@ test "a table that appears in a new piece before its first save is kept" {
     write_outside("table.json", hand_edit)
   })
 
-  expect kept_files() == [("table-kept-1.json", hand_edit)] and saved_table() == sample.blank()
+  expect kept_files() == [("table-kept-1.json", hand_edit)] and load_table() == sample.blank()
 }
 
 test "with nothing to save, my hand edit stays where it is" {
@@ -368,7 +373,7 @@ test "the same bytes, or a missing file, need no keeping" {
     io.remove("set/table.json")
     if each(true, false) { write_outside("table.json", blank_text) }
     next_turn()
-    expect saved_table() == blank_at(121) and not screen_text().contains("outside")
+    expect load_table() == blank_at(121) and not screen_text().contains("outside")
   })
 
   expect exit_code == 0 and kept_files().is_empty() and Log.lines.is_empty()
@@ -465,7 +470,7 @@ test "wherever a save fails, the next keeps a hand edit once, and nothing of its
     Fs.failing_calls = []
   })
 
-  expect exit_code == 0 and saved_table() == blank_at(122)
+  expect exit_code == 0 and load_table() == blank_at(122)
   expect kept_files() == if is_changed { [("table-kept-1.json", hand_edit)] } else { [] }
   expect Log.lines.size == kept_files().size and logged("table-kept-1.json") == Log.lines.size
 }
@@ -481,5 +486,21 @@ test "a hand edit survives a power cut at any point of a save, or of one that's 
   Disk.restart(each(0..4))
   expect Fs.files["set/table.json"] == hand_edit
     or kept_files().has(("table-kept-1.json", hand_edit))
-  expect exit_code == 1 or saved_table() == blank_at(121)
+  expect exit_code == 1 or load_table() == blank_at(121)
+}
+
+test "a kept file is named even if the table isn't saved, and is made again if I remove it" {
+  is_removed = each(true, false)
+  exit_code = run_while(["T", "", "", "q"], () => {
+    write_outside("table.json", "short")
+    Fs.max_file_size = 10
+    next_turn()
+    if is_removed { io.remove("set/table-kept-1.json") }
+    next_turn()
+    expect screen_text().contains("Not saved") and screen_text().contains("table-kept-1.json")
+  })
+
+  expect exit_code == 1 and Fs.files["set/table.json"] == "short"
+  expect kept_files() == [("table-kept-1.json", "short")]
+  expect logged("table-kept-1.json") == if is_removed { 2 } else { 1 }
 }

@@ -6,18 +6,76 @@ import ./note_list { Passage }
 import ./song { Song }
 import ./survey { Survey }
 
+// What this run knows of table.json, so that a save can tell if it was changed outside.
+pub type TableFile {
+  // What the program last read or wrote. A save that fails may have replaced the file all the same,
+  // so until one works, this also has what it tried to write.
+  own: List<Frozen<List<u8>>> = [],
+  pub readonly kept: List<Text> = [],  // The names of the files that were kept, oldest first.
+  is_kept_since_save: Bool = false,
+}
+
+pub fn TableFile.new() -> TableFile { TableFile {} }
+
+fn table_path(folder: Path) -> Path { "{folder}/table.json" }
+
+fn read_if_there(path: Path) -> List<u8>? {
+  io.read(path) catch io.Error { reason: :missing, .. } { none }
+}
+
 // Returns none if no table has been saved there.
-pub fn load_table(folder: Path) -> Song? {
-  contents = io.read("{folder}/table.json") catch io.Error { reason: :missing, .. } { return none }
+pub fn TableFile.load(edit self, folder: Path) -> Song? {
+  contents = try read_if_there(table_path(folder))
+  @own = [Frozen.of(contents)]
   json.decode_saved<Song>(contents)
 }
 
 pub fn table_text(song: Song) -> Text { json.pretty(json.encode(song)) }
 
-pub fn save_table(folder: Path, song: Song) {
+pub fn TableFile.save(edit self, folder: Path, song: Song) {
   claim if succeeds { io.save returned _ }
 
-  io.save("{folder}/table.json", "{table_text(song)}\n")
+  contents = Frozen.of("{table_text(song)}\n".into_bytes())
+  if read_if_there(table_path(folder)) is some(found) {
+    if not @own.any(own => own[..] == found) { @keep(folder, found) }
+    @own.retain(own => own[..] == found)
+  }
+
+  @own.push_unique(contents)
+  io.save(table_path(folder), contents)
+  (@own, @is_kept_since_save) = ([contents], false)
+}
+
+fn TableFile.keep(edit self, folder: Path, contents: [u8]) {
+  // A failed save is tried again every half second, which mustn't fill the folder with copies.
+  if @is_kept_since_save and @kept.last() is some(name) {
+    path: Path = "{folder}/{name}"
+    if read_if_there(path) == contents { return io.sync_parent(path) }
+  }
+
+  name = free_kept_name(folder)
+  path: Path = "{folder}/{name}"
+  io.save_new(path, contents) catch e {
+    // If only the folder's sync failed, the file is there.
+    if read_if_there(path) == contents { @add_kept(name) }
+    fail e
+  }
+
+  @add_kept(name)
+}
+
+fn TableFile.add_kept(edit self, name: Str) {
+  @kept.push(name)
+  @is_kept_since_save = true
+}
+
+fn free_kept_name(folder: Path) -> Text {
+  var number = 1
+  loop {
+    name = "table-kept-{number}.json"
+    if not io.exists("{folder}/{name}") { return name }
+    number += 1
+  }
 }
 
 // Returns how many notes it listed.

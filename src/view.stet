@@ -64,6 +64,13 @@ fn title_line(song: Song) {
 }
 
 fn status_line(state: App) {
+  if state.latest_kept is some(name) {
+    ui.text(
+      "table.json was changed outside. That version is kept in {name}.",
+      style: styles.caution,
+    )
+  }
+
   if state.save_problem is some(problem) { ui.label("Not saved: {problem}", style: styles.bad) }
   if state.list_problems.values().last() is some(problem) {
     ui.text("The note list wasn't saved: {problem}", style: styles.bad)
