@@ -1,4 +1,5 @@
 // These tests run the real main on a fake terminal. Time is simulated, so waiting takes no time.
+import file_details
 import json
 import sim
 import sockets { FakeSignals }
@@ -503,4 +504,28 @@ test "a kept file is named even if the table isn't saved, and is made again if I
   expect exit_code == 1 and Fs.files["set/table.json"] == "short"
   expect kept_files() == [("table-kept-1.json", "short")]
   expect logged("table-kept-1.json") == if is_removed { 2 } else { 1 }
+}
+
+test "a save follows a link, unless that would replace a kept file" {
+  is_kept = each(true, false)
+  exit_code = run_while(["T", "q"], () => {
+    target: Path = if is_kept { "table-kept-1.json" } else { "live.json" }
+    io.rename("set/table.json", "set/{target.display()}")
+    file_details.make_symlink(target, "set/table.json")
+  })
+
+  if not is_kept {
+    expect exit_code == 0 and load_table() == blank_at(121) and kept_files().is_empty()
+  } else {
+    expect exit_code == 1 and kept_files() == [("table-kept-1.json", blank_text)]
+  }
+}
+
+test "a pipe in place of table.json fails the save, and isn't waited for" {
+  exit_code = run_while(["T", "q"], () => {
+    io.remove("set/table.json")
+    file_details.make_pipe("set/table.json", 0o644)
+  })
+
+  expect exit_code == 1 and Stdout.out.contains(`"tempo": 121`) and kept_files().is_empty()
 }
