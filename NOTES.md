@@ -59,6 +59,7 @@
   table is printed and the exit code is 1. Undo doesn't outlast the program.
 - A failed save that's tried again keeps the same outside version only once, unless its kept file
   has meanwhile been changed or removed. What a failed save left in table.json isn't kept.
+- A save fails if table.json is a link to a kept file, since it would replace that file.
 - If the terminal can't be used, the table is only saved if there was an edit, even an undone one.
 - A piece can be open in only one copy of the program. A table.json that can't be read is left
   alone, and the program doesn't start. The same goes for a link that leads out of the folder.

@@ -6,6 +6,8 @@ import ./note_list { Passage }
 import ./song { Song }
 import ./survey { Survey }
 
+const kept_prefix = "table-kept-"
+
 // What this run knows of table.json, so that a save can tell if it was changed outside.
 pub type TableFile {
   // What the program last read or wrote. A save that fails may have replaced the file all the same,
@@ -35,6 +37,7 @@ pub fn table_text(song: Song) -> Text { json.pretty(json.encode(song)) }
 pub fn TableFile.save(edit self, folder: Path, song: Song) {
   claim if succeeds { io.save returned _ }
 
+  check_replaceable(folder)
   contents = Frozen.of("{table_text(song)}\n".into_bytes())
   if read_if_there(table_path(folder)) is some(found) {
     if not @own.any(own => own[..] == found) { @keep(folder, found) }
@@ -44,6 +47,19 @@ pub fn TableFile.save(edit self, folder: Path, song: Song) {
   @own.push_unique(contents)
   io.save(table_path(folder), contents)
   (@own, @is_kept_since_save) = ([contents], false)
+}
+
+// Reading a pipe would wait for ever, and a save follows a link, even to a kept file.
+fn check_replaceable(folder: Path) {
+  path = table_path(folder)
+  target = io.stat(path) else return
+  if target.kind is not :file | :folder { fail io.error(path, :not_file) }
+  if io.stat_no_follow(path)?.kind != :link { return }
+  for entry in io.list(folder) {
+    if entry.name.starts_with(kept_prefix) and entry.stat.is_same_file(target) {
+      fail io.error(path, :link)
+    }
+  }
 }
 
 fn TableFile.keep(edit self, folder: Path, contents: [u8]) {
@@ -72,7 +88,7 @@ fn TableFile.add_kept(edit self, name: Str) {
 fn free_kept_name(folder: Path) -> Text {
   var number = 1
   loop {
-    name = "table-kept-{number}.json"
+    name = "{kept_prefix}{number}.json"
     if not io.exists("{folder}/{name}") { return name }
     number += 1
   }
