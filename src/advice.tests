@@ -1,5 +1,7 @@
+import ./advice_view
 import ./helpers { loop_of, song_of, surveyed, with_loop_added }
 import ./model { Drawn }
+import ./sample
 
 fn suggestions(
   song: Song,
@@ -150,4 +152,41 @@ test "no suggested shift just moves the whole piece to another time" (drawn: Dra
     shifted = suggestion.change.applied_to(song)
     for step in 0..model.common_cycle { expect not is_song_from(song, step, shifted) }
   }
+}
+
+test "a shift that would harm the first cycle isn't suggested" {
+  song = song_of(1, [loop_of("A", 8, [(7, 7, 3)]), loop_of("B", 8, [(1, 7, 1)])])
+  expect changes(song).is_empty()
+}
+
+test "nor is one that spares the first cycle, but is worse over the first two" {
+  song = song_of(2, [loop_of("A", 4, [(3, 7, 3)]), loop_of("B", 4, [(1, 7, 2)])])
+  expect changes(song).is_empty()
+}
+
+// Returns each suggestion's words, with the notes that it cuts and the steps that it loses.
+fn listed(song: Song) -> List<(Text, Int, Int)> {
+  suggestions(song).map(found => {
+    (advice_view.change_text(found.change, song), found.after.cuts(), found.after.lost_steps)
+  })
+}
+
+test "another shift takes the place of one that would harm the opening" {
+  song = song_of(1, [loop_of("A", 4, [(0, 1, 3)]), loop_of("B", 8, [(7, 6, 2)])])
+  expect listed(song) == [
+    ("Shorten B row 8 C4, 6 → 1", 0, 0),
+    ("Shift A 2 steps later", 1, 3),
+    ("Shift B 1 step earlier", 1, 4),
+  ]
+}
+
+test "the sample has six suggestions" {
+  expect listed(sample.loops()) == [
+    ("Shift Bass 3 steps later", 0, 0),
+    ("Shift Pad 3 steps later", 0, 0),
+    ("Shorten Pad row 21 A3, 5 → 4", 0, 0),
+    ("Shorten Lead row 7 E4, 4 → 2", 8, 8),
+    ("Shorten Lead row 16 G4, 3 → 1", 8, 8),
+    ("Shorten Arp row 6 E5, 2 → 1", 12, 12),
+  ]
 }
