@@ -190,3 +190,38 @@ test "the sample has six suggestions" {
     ("Shorten Arp row 6 E5, 2 → 1", 12, 12),
   ]
 }
+
+// Returns what the model has lost by the end of each cycle, until well after any drawn song
+// repeats. That's the steps lost, and then the notes cut at or above each priority.
+fn running_totals(song: Song) -> List<[Int; 10]> {
+  cycle = song.cycle() else panic("drawn loops have a cycle")
+  steps = model.settled + 2 * model.common_cycle
+  var totals = List.filled(steps / cycle, [0; 10])
+  for note in model.hear(song, steps) {
+    step = note.cut_at else continue
+    for edit total in totals[step / cycle..] {
+      total[0] += note.start + note.length - step
+      for priority in 1..=note.priority { total[priority] += 1 }
+    }
+  }
+
+  totals
+}
+
+fn is_ever_behind(after: [[Int; 10]], before: [[Int; 10]]) -> Bool {
+  for cycles, total in after {
+    for at, amount in total {
+      if amount > before[cycles][at] { return true }
+    }
+  }
+
+  false
+}
+
+test "however many cycles the model plays from the start, no suggestion is worse" (drawn: Drawn) {
+  song = drawn.song()
+  before = running_totals(song)
+  for change in changes(song) {
+    expect not is_ever_behind(running_totals(change.applied_to(song)), before)
+  }
+}
