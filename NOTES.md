@@ -12,9 +12,6 @@
   so one can look better just by moving a clash beyond it. With one voice, loops of 1,008, 1,013 and
   1,008 rows and a one-step note in each, a shift can promise 1 cut for 2 while the whole cycle
   still has 2. The alternative is to suggest only shorter notes there.
-- Should a suggestion be turned down if it harms the first cycles? It's judged once the music
-  repeats, so it can cut 1 note for 3 from then on, and yet lose 5 steps for 1 in the first cycle.
-  The alternative is to require that the opening is no worse too, which leaves fewer suggestions.
 
 ## Rules that must always hold
 1. No more notes sound at once than the synthesizer has voices.
@@ -22,8 +19,9 @@
    oldest.
 3. A note that's held across the end of its loop, or of the whole cycle, keeps its voice.
 4. I'm never told that more was checked than really was. If the cycle is too long, I'm told the span.
-5. A suggestion never makes the repeating cycle worse, or the checked span if the cycle is too long.
-   Taking it gives the numbers that it promised.
+5. However many whole cycles we play from the start, taking a suggestion never makes them worse. Nor
+   does it harm the repeating cycle, or the checked span if the cycle is too long. Taking it gives
+   the numbers that it promised.
 6. The note list for rehearsal says what the synthesizer would really play, and when. If it
    can't be saved, I'm told.
 7. My table isn't lost: not by quitting or a signal, not by a failed save, and not to another copy
@@ -43,6 +41,9 @@
 - The playhead keeps its place through an edit. Until the new check has got far enough, a key that
   moves it is refused, and `W` waits.
 - A suggestion is one change. A loop gets at most one shift, and a note one new length.
+- Worse means more steps lost, or more notes cut at or above any priority, in total from step 1 to
+  the end of a cycle. A cut, with all its lost steps, counts on the step where it happens. A change
+  that's worse is treated as one that doesn't help, so another shift or length may take its place.
 - Shifts that would only move the whole piece to another time aren't suggested. So a loop whose
   rhythm's length shares no factor with the others' is never shifted. An empty loop has no rhythm.
 - The lengths that are tried are one and two steps less, three quarters, and then repeated halves. A

@@ -1,6 +1,6 @@
 // Looks for one shift or one shorter note that reduces the damage. Each idea gets a survey of its
 // own, so the numbers that it promises are the ones that the player will see.
-import ./damage { Damage, is_no_worse }
+import ./damage { Damage, Performance, is_no_worse }
 import ./song { Length, Loop, Note, Song, common_period }
 import ./survey { Limit, Survey, figures_are_true, is_damage_of }
 
@@ -108,6 +108,7 @@ pub type Search {
   song: Song,
   limit: Limit,
   pub readonly before: Damage,
+  performance: Performance,
   pub readonly ideas: List<Change>,
   pub readonly tried: Size = 0,
   trial: Survey? = none,                      // The survey of the next idea, once it has begun.
@@ -138,7 +139,13 @@ pub fn Search.new(survey: Survey) -> Search {
 
   proof figures_are_true(survey)
   ideas = if survey.damage.cuts() == 0 { [] } else { ideas_for(survey.song) }
-  Search { song: survey.song, limit: survey.limit, before: survey.damage, ideas }
+  Search {
+    song: survey.song,
+    limit: survey.limit,
+    before: survey.damage,
+    performance: survey.performance(),
+    ideas,
+  }
 }
 
 pub fn Search.is_finished(self) -> Bool { @tried >= @ideas.size }
@@ -182,7 +189,9 @@ pub fn Search.advance(edit self, work: Int) {
       }
 
       proof figures_are_true(trial)
-      @consider(Suggestion { change, after: trial.damage })
+      if trial.performance().is_within(@performance) {
+        @consider(Suggestion { change, after: trial.damage })
+      }
     }
 
     @tried += 1

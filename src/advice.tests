@@ -68,19 +68,17 @@ test "in the model, each suggestion does what it promised, and no harm" (drawn: 
   }
 }
 
-test "no shift that was left untried would have done better" (drawn: Drawn) {
+test "no shift that was left untried would have done better once it repeats" (drawn: Drawn) {
   song = drawn.song()
   before = surveyed(song).damage
-  found = suggestions(song)
+  ideas = ideas_for(song)
   for column, pattern in song.loops {
-    best =
-      found.first_where(suggestion => suggestion.change.target() == Target { column, row: none })
-    kept = best?.after else before
+    tried = ideas
+      .filter(change => change.target() == Target { column, row: none })
+      .map(change => surveyed(change.applied_to(song)).damage)
     for steps in 0..pattern.rows.size {
       after = surveyed(song.with_loop(column, pattern.shifted(steps))).damage
-      if after.is_within(before) {
-        expect (kept.cuts(), kept.lost_steps) <= (after.cuts(), after.lost_steps)
-      }
+      expect after == before or tried.has(after)
     }
   }
 }
@@ -223,5 +221,25 @@ test "however many cycles the model plays from the start, no suggestion is worse
   before = running_totals(song)
   for change in changes(song) {
     expect not is_ever_behind(running_totals(change.applied_to(song)), before)
+  }
+}
+
+test "a change that helps and is never behind is suggested, or one that's as good" (drawn: Drawn) {
+  song = drawn.song()
+  (before, totals) = (surveyed(song).damage, running_totals(song))
+  found = suggestions(song)
+  for change in ideas_for(song) {
+    after = surveyed(change.applied_to(song)).damage
+    if not helps(change, after, before) { continue }
+    if is_ever_behind(running_totals(change.applied_to(song)), totals) { continue }
+    best = found.first_where(suggestion => suggestion.change.target() == change.target())
+    kept = best else panic("{change} helps, but nothing is suggested there")
+
+    // A gentler length is preferred to losing more than half.
+    if change is :shorten(column, row, length) and length * 2 < note_at(song, column, row).length {
+      continue
+    }
+
+    expect (kept.after.cuts(), kept.after.lost_steps) <= (after.cuts(), after.lost_steps)
   }
 }

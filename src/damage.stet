@@ -48,3 +48,29 @@ pub spec fn is_no_worse(after: Damage, before: Damage) -> Bool {
     after.by_priority[at..].sum() <= before.by_priority[at..].sum()
   }
 }
+
+fn Damage.plus(self, other: Damage) -> Damage {
+  var total = Damage { lost_steps: @lost_steps + other.lost_steps }
+  for at in 0..9 {
+    total.by_priority[at] = @by_priority[at] + other.by_priority[at]
+  }
+
+  total
+}
+
+// The damage of each whole cycle from the start: first those in `opening`, then `later` for ever.
+pub data Performance { opening: List<Damage>, later: Damage }
+
+fn Performance.in_cycle(self, at: Size) -> Damage { @opening.get(at) else @later }
+
+// Says whether its total is nowhere worse than that of `before`, after any number of cycles.
+pub fn Performance.is_within(self, before: Performance) -> Bool {
+  var total = Damage {}, total_before = Damage {}
+  for at in 0..max(@opening.size, before.opening.size) {
+    total = total.plus(@in_cycle(at))
+    total_before = total_before.plus(before.in_cycle(at))
+    if not total.is_within(total_before) { return false }
+  }
+
+  @later.is_within(before.later)
+}

@@ -7,7 +7,7 @@
 // notes if they have a higher priority.
 part proofs/survey
 
-import ./damage { Damage }
+import ./damage { Damage, Performance }
 import ./ideal { Step, Tone }
 import ./song { Song }
 import ./synth { Cut, Strike, Synth }
@@ -32,6 +32,8 @@ pub type Survey {
   pub readonly coverage: Coverage = :unfinished,
   // The cuts in one cycle once it repeats, or in the checked span if the cycle is too long.
   pub readonly damage: Damage = Damage {},
+  // The cuts in each whole cycle that has been played. There are none if the cycle is too long.
+  opening: List<Damage> = [],
   // How often each note is cut in the checked span, by column and row.
   pub readonly cuts_by_note: List<List<Int>>,
   pub readonly stretches: List<Stretch> = [],
@@ -100,6 +102,12 @@ pub fn Survey.new(song: Song, limit: Limit = default_limit) -> Survey {
 pub fn Survey.span(self) -> Size { @synth.step }
 
 pub fn Survey.is_finished(self) -> Bool { @coverage is not :unfinished }
+
+pub fn Survey.performance(self) -> Performance {
+  require @is_finished()
+
+  Performance { opening: @opening, later: @damage }
+}
 
 pub proof fn figures_are_true(survey: Survey) {
   require survey.is_finished()
@@ -188,6 +196,7 @@ fn Survey.play_step(edit self) {
       )
     }
 
+    if @synth.step == (@opening.size + 1) * cycle { @opening.push(@damage) }
     if @synth.step >= cycle and holds_the_same(@synth, @echo) {
       proof echo_repeats(@song, @synth, @echo, cycle)
       @coverage = :whole_cycle
