@@ -1,17 +1,7 @@
 # Notes
 
 ## Open questions about the spec
-- "Columns that each loop at their own length" is read as one column for each loop, whose rows hold
-  a pitch, a length and a priority together. It could also mean that the pitches, the lengths and
-  the priorities of one pattern each go round separately. That isn't built.
-- The spec doesn't say whether a new note can be the one that gives way. Here it can: if its
-  priority is below that of every sounding note, it's never heard, and it counts as cut.
-- Notes that start on the same step are equally old. Here they're sent from left to right, so of two
-  with the same priority, the one on the left gives way.
-- If the cycle is too long, should shifts be suggested at all? They're judged on the checked span,
-  so one can look better just by moving a clash beyond it. With one voice, loops of 1,008, 1,013 and
-  1,008 rows and a one-step note in each, a shift can promise 1 cut for 2 while the whole cycle
-  still has 2. The alternative is to suggest only shorter notes there.
+None.
 
 ## Rules that must always hold
 1. No more notes sound at once than the synthesizer has voices.
@@ -30,6 +20,10 @@
    never replaced.
 
 ## Other rules that a player would notice
+- A column is one loop, whose rows each hold a pitch, a length and a priority together.
+- A new note whose priority is below that of every sounding note is itself dropped if the voices are
+  full. It's never heard, and it counts as cut.
+- Of notes with the same priority that start on the same step, the one on the left gives way.
 - All loops start on step 1 of bar 1, in four-four time. A loop of only rests counts in the cycle.
 - A note that ends frees its voice for that same step. A repeated pitch takes a second voice.
 - A new note takes the lowest free voice. A note that was cut doesn't come back.
@@ -44,6 +38,8 @@
 - Worse means more steps lost, or more notes cut at or above any priority, in total from step 1 to
   the end of a cycle. A cut, with all its lost steps, counts on the step where it happens. A change
   that's worse is treated as one that doesn't help, so another shift or length may take its place.
+- If the cycle is too long, shifts are still suggested, and are judged on the checked span. One may
+  look better just by moving a clash beyond it.
 - Shifts that would only move the whole piece to another time aren't suggested. So a loop whose
   rhythm's length shares no factor with the others' is never shifted. An empty loop has no rhythm.
 - The lengths that are tried are one and two steps less, three quarters, and then repeated halves. A
