@@ -529,3 +529,16 @@ test "a pipe in place of table.json fails the save, and isn't waited for" {
 
   expect exit_code == 1 and Stdout.out.contains(`"tempo": 121`) and kept_files().is_empty()
 }
+
+test "a signal in the middle of a save keeps a hand edit once, and nothing else" {
+  is_changed = each(true, false)
+
+  // The save begins half a second after the key, and takes about 15 ms on the fake disk.
+  Signals.after(1600ms + 1ms * each(0..30), :term)
+  _ = run_while(["T"], () => {
+    if is_changed { write_outside("table.json", hand_edit) }
+  })
+
+  expect load_table() == blank_at(121) and Log.lines.size == kept_files().size
+  expect kept_files() == if is_changed { [("table-kept-1.json", hand_edit)] } else { [] }
+}

@@ -5,26 +5,13 @@ The simulator can't show this, since computing takes no time there. The whole li
 million notes, and take far longer than the program is given to stop.
 """
 import os
-import select
 import signal
 import time
 
-from terminals import first_saved_pitch, open_piece, wait_for
+from terminals import first_saved_pitch, open_piece, read_for, wait_for
 
 note = {"pitch": 60, "length": 4, "priority": 5}
 loops = [{"name": f"L{size}", "rows": [note] * size} for size in range(5, 21)]
-
-
-def read_for(terminal, seconds):
-    """Returns what the program writes in that time, or until it ends."""
-    output, deadline = b"", time.monotonic() + seconds
-    while time.monotonic() < deadline:
-        if select.select([terminal], [], [], 0.01)[0]:
-            try:
-                output += os.read(terminal, 65536)
-            except OSError:
-                break
-    return output
 
 
 def wait_for_list(folder, terminal):

@@ -32,6 +32,18 @@ def wait_for(terminal, text):
             os.write(terminal, b"\x0c")  # Ctrl-L draws whole lines, and not just what changed.
 
 
+def read_for(terminal, seconds):
+    """Returns what the program writes in that time, or until it ends."""
+    output, deadline = b"", time.monotonic() + seconds
+    while time.monotonic() < deadline:
+        if select.select([terminal], [], [], 0.01)[0]:
+            try:
+                output += os.read(terminal, 65536)
+            except OSError:
+                break
+    return output
+
+
 def first_saved_pitch(folder):
     with open(f"{folder}/table.json") as file:
         return json.load(file)["loops"][0]["rows"][0]["pitch"]
