@@ -150,6 +150,13 @@ fn run_on_screen(folder: Path, edit state: State) -> Ending {
 fn run(folder: Path, starting_song: Song) -> Ending {
   // A table is only saved once the folder's lock was taken, and any table there has been read.
   claim before TableFile.save(_, _, _) { io.lock returned _ and TableFile.load returned _ }
+  claim never uses files except [
+    io.make_folders,
+    io.lock,
+    TableFile.load,
+    TableFile.save,
+    piece.save_note_list,
+  ]
 
   // However the screen closes, the last save is tried.
   claim after run_on_screen(_, _) returned _ { save_or_print called }

@@ -21,12 +21,26 @@ pub fn TableFile.new() -> TableFile { TableFile {} }
 
 fn table_path(folder: Path) -> Path { "{folder}/table.json" }
 
+fn path_in(folder: Path, name: Str) -> Path { "{folder}/{name}" }
+
 fn read_if_there(path: Path) -> List<u8>? {
+  claim if succeeds {
+    match result {
+      some(contents) => last io.read(path, _) returned contents
+      none => io.read(path, _) failed io.Error { reason: :missing, .. }
+    }
+  }
+
   io.read(path) catch io.Error { reason: :missing, .. } { none }
 }
 
 // Returns none if no table has been saved there.
 pub fn TableFile.load(edit self, folder: Path) -> Song? {
+  claim every own in @own {
+    (old @own).has(own)
+      or any read_if_there(from) returned found { from == table_path(folder) and found == own[..] }
+  }
+
   contents = try read_if_there(table_path(folder))
   @own = [Frozen.of(contents)]
   json.decode_saved<Song>(contents)
@@ -36,6 +50,23 @@ pub fn table_text(song: Song) -> Text { json.pretty(json.encode(song)) }
 
 pub fn TableFile.save(edit self, folder: Path, song: Song) {
   claim if succeeds { io.save returned _ }
+
+  // Only table.json is replaced, and only if it was missing, was the program's own or has been
+  // kept.
+  claim never uses files except [files.read, io.save, io.save_new, io.sync_parent]
+  claim before io.save(path, _, _) {
+    path == table_path(folder) and any read_if_there(from) returned contents {
+      from == path
+        and if contents is some(found) {
+          (old @own).any(own => own[..] == found)
+            or any TableFile.keep(_, _, kept) returned _ { kept == found }
+        }
+    }
+  }
+
+  // Nothing becomes the program's own unless it tries to write it.
+  claim every own in @own { (old @own).has(own) or io.save(_, own[..], _) called }
+  claim if succeeds { @own.size == 1 and io.save(_, @own[0][..], _) returned _ }
 
   check_replaceable(folder)
   contents = Frozen.of("{table_text(song)}\n".into_bytes())
@@ -63,14 +94,21 @@ fn check_replaceable(folder: Path) {
 }
 
 fn TableFile.keep(edit self, folder: Path, contents: [u8]) {
+  claim if succeeds {
+    @kept.last() is some(name)
+      and (io.save_new(path_in(folder, name), contents, _) returned _
+        or (read_if_there(path_in(folder, name)) returned some(contents)
+          and io.sync_parent returned _))
+  }
+
   // A failed save is tried again every half second, which mustn't fill the folder with copies.
   if @is_kept_since_save and @kept.last() is some(name) {
-    path: Path = "{folder}/{name}"
+    path = path_in(folder, name)
     if read_if_there(path) == contents { return io.sync_parent(path) }
   }
 
   name = free_kept_name(folder)
-  path: Path = "{folder}/{name}"
+  path = path_in(folder, name)
   io.save_new(path, contents) catch e {
     // If only the folder's sync failed, the file is there.
     if read_if_there(path) == contents { @add_kept(name) }
@@ -89,7 +127,7 @@ fn free_kept_name(folder: Path) -> Text {
   var number = 1
   loop {
     name = "{kept_prefix}{number}.json"
-    if not io.exists("{folder}/{name}") { return name }
+    if not io.exists(path_in(folder, name)) { return name }
     number += 1
   }
 }
