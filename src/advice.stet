@@ -1,7 +1,8 @@
 // Looks for one shift or one shorter note that reduces the damage. Each idea gets a survey of its
 // own, so the numbers that it promises are the ones that the player will see.
 import ./damage { Damage, Performance, is_no_worse }
-import ./song { Length, Loop, Note, Song, common_period }
+import ./ideal
+import ./song { Length, Loop, Note, Song, common_period, same_cycle }
 import ./survey { Limit, Survey, figures_are_true, is_damage_of }
 
 pub type Change = shift(column: Size, steps: Int) | shorten(column: Size, row: Size, length: Length)
@@ -23,6 +24,8 @@ pub fn note_at(song: Song, column: Size, row: Size) -> Note {
 }
 
 pub fn Change.applied_to(self, song: Song) -> Song {
+  claim result.cycle() == song.cycle() by { same_cycle(result, song) }
+
   match self {
     :shift(column, steps) => song.with_loop(column, song.loops[column].shifted(steps))
     :shorten(column, row, length) => {
@@ -121,17 +124,30 @@ pub type Search {
         or suggestion.after.lost_steps < @before.lost_steps)
   }
 
+  // If the whole cycle is checked, it's no worse over any number of cycles from the start, either.
+  claim every suggestion in @found { spares_opening(suggestion.change, @song, @limit) }
+  claim if @song.cycle() is some(cycle) and cycle <= @limit { @performance.describes(@song, cycle) }
+
   // Both are the true figures: of the song as it is, and of the song with that change made.
   claim is_damage_of(@before, @song, @limit)
   claim every suggestion in @found { is_true_of(suggestion, @song, @limit) }
   claim if @trial is some(trial) {
-    @tried < @ideas.size and trial.limit == @limit and changed(@ideas[@tried], @song) == trial.song
+    @tried < @ideas.size
+      and trial.limit == @limit
+      and trial.cycle == @song.cycle()
+      and changed(@ideas[@tried], @song) == trial.song
   }
 
 fn changed(change: Change, song: Song) -> Song? { change.applied_to(song) }
 
 spec fn is_true_of(suggestion: Suggestion, song: Song, limit: Int) -> Bool {
   changed(suggestion.change, song) is some(after) and is_damage_of(suggestion.after, after, limit)
+}
+
+spec fn spares_opening(change: Change, song: Song, limit: Int) -> Bool {
+  if song.cycle() is some(cycle) and cycle <= limit {
+    changed(change, song) is some(after) and ideal.is_never_behind(after, song, cycle)
+  }
 }
 
 pub fn Search.new(survey: Survey) -> Search {
@@ -164,6 +180,7 @@ fn Search.is_too_harsh(self, change: Change) -> Bool {
 
 fn Search.consider(edit self, suggestion: Suggestion) {
   proved require is_true_of(suggestion, @song, @limit)
+  proved require spares_opening(suggestion.change, @song, @limit)
 
   if not helps(suggestion.change, suggestion.after, @before) { return }
   if @find(suggestion.change.target()) is some(at) {
@@ -189,7 +206,18 @@ pub fn Search.advance(edit self, work: Int) {
       }
 
       proof figures_are_true(trial)
-      if trial.performance().is_within(@performance) {
+
+      // We always start from silence, so a change that harms the first cycles doesn't help.
+      performance = trial.performance()
+      if performance.is_within(@performance) {
+        prove if @song.cycle() is some(cycle) and cycle <= @limit {
+          ideal.is_never_behind(trial.song, @song, cycle)
+        } by {
+          if trial.cycle is some(cycle) {
+            damage.never_falls_behind(performance, trial.song, @performance, @song, cycle)
+          }
+        }
+
         @consider(Suggestion { change, after: trial.damage })
       }
     }

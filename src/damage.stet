@@ -1,5 +1,8 @@
 // How much harm a run of cuts does.
-import ./ideal { Tone }
+part proofs/damage
+
+import ./ideal { Step, Tone }
+import ./song { Song }
 import ./synth { Cut }
 
 // `by_priority` counts the cut notes of each priority, from 1 to 9.
@@ -50,6 +53,10 @@ pub spec fn is_no_worse(after: Damage, before: Damage) -> Bool {
 }
 
 fn Damage.plus(self, other: Damage) -> Damage {
+  claim every measure in 0..10 {
+    amount(result, measure) == amount(self, measure) + amount(other, measure)
+  }
+
   var total = Damage { lost_steps: @lost_steps + other.lost_steps }
   for at in 0..9 {
     total.by_priority[at] = @by_priority[at] + other.by_priority[at]
@@ -65,10 +72,21 @@ fn Performance.in_cycle(self, at: Size) -> Damage { @opening.get(at) else @later
 
 // Says whether its total is nowhere worse than that of `before`, after any number of cycles.
 pub fn Performance.is_within(self, before: Performance) -> Bool {
+  claim result == keeps_up(self, before)
+
   var total = Damage {}, total_before = Damage {}
   for at in 0..max(@opening.size, before.opening.size) {
+    invariant every measure in 0..10 {
+      amount(total, measure) == total_of(self, at, measure)
+        and amount(total_before, measure) == total_of(before, at, measure)
+    }
+
+    invariant every cycles in 0..=at { keeps_up_for(self, before, cycles) }
+
     total = total.plus(@in_cycle(at))
     total_before = total_before.plus(before.in_cycle(at))
+    proof no_amount_is_worse(total, total_before)
+    prove is_no_worse(total, total_before) == keeps_up_for(self, before, at + 1)
     if not total.is_within(total_before) { return false }
   }
 

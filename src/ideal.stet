@@ -122,5 +122,25 @@ pub spec fn has_no_cut(song: Song) -> Bool {
   every at: Step { cuts_on(song, at.step).size == 0 }
 }
 
+// Measure 0 is the steps that these cuts lose, and 1 to 9 count those at or above that priority.
+pub spec fn harm(cuts: [Tone], measure: Int) -> Int {
+  if measure == 0 {
+    cuts.sum(cut => cut.length - cut.age)
+  } else {
+    cuts.count(cut => cut.priority >= measure)
+  }
+}
+
+pub spec fn is_no_worse_up_to(changed: Song, song: Song, steps: Int) -> Bool {
+  every measure in 0..10 {
+    harm(cuts_between(changed, 0, steps), measure) <= harm(cuts_between(song, 0, steps), measure)
+  }
+}
+
+// However many whole cycles are played from the start, `changed` is no worse than `song`.
+pub spec fn is_never_behind(changed: Song, song: Song, cycle: Int) -> Bool {
+  every cycles: Step { is_no_worse_up_to(changed, song, cycles.step * cycle) }
+}
+
 // Claims range over this to mean any step at all, since an `every` over Int stops at 64 bits.
 pub spec data Step { step: Int }

@@ -49,6 +49,10 @@ pub type Survey {
   // The damage is that of the steps that the echo hasn't reached: the last cycle, or else them all.
   claim @damage.counts(ideal.cuts_between(@song, @echo.step, @synth.step))
 
+  claim if @cycle is some(steps) and steps <= @limit {
+    lists_cycles(@opening, @song, steps, @synth.step)
+  }
+
   // It only says that it covered the cycle if it played all of it.
   claim if @coverage is :whole_cycle {
     @cycle is some(steps) and steps <= @synth.step and steps <= @limit
@@ -105,6 +109,9 @@ pub fn Survey.is_finished(self) -> Bool { @coverage is not :unfinished }
 
 pub fn Survey.performance(self) -> Performance {
   require @is_finished()
+  claim if @cycle is some(steps) and steps <= @limit { result.describes(@song, steps) } by {
+    if @cycle is some(steps) { opening_is_enough(result, @song, steps, @synth.step) }
+  }
 
   Performance { opening: @opening, later: @damage }
 }

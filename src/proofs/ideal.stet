@@ -119,6 +119,16 @@ pub proof fn first_cuts(song: Song, from: Int, to: Int) {
   if from + 1 < to { first_cuts(song, from, to - 1) }
 }
 
+pub proof fn cuts_join(song: Song, from: Int, middle: Int, to: Int) {
+  require from <= middle <= to
+  claim cuts_between(song, from, to)
+    == cuts_between(song, from, middle) + cuts_between(song, middle, to)
+
+  decreases to - middle
+
+  if middle < to { cuts_join(song, from, middle, to - 1) }
+}
+
 proof fn between_has(song: Song, from: Int, to: Int, step: Int, tone: Tone) {
   require from <= step < to, is_cut(song, step, tone)
   claim cuts_between(song, from, to).size > 0

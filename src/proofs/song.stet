@@ -36,3 +36,23 @@ proof fn period_divides(a: Int, b: Int, gcd: Int, step: Int) {
   prove step * gcd == a * b * times
   prove step == a / gcd * b * times
 }
+
+// Each of the two cycles divides the other.
+pub proof fn same_cycle(first: Song, second: Song) {
+  require first.loops.size == second.loops.size
+  require every at in 0..first.loops.size {
+    first.loops[at].rows.size == second.loops[at].rows.size
+  }
+
+  claim first.cycle() == second.cycle()
+
+  if first.cycle() is some(steps) {
+    prove every pattern in second.loops { steps % pattern.rows.size == 0 }
+    prove second.cycle() is some(other) and steps % other == 0 and other <= steps
+  }
+
+  if second.cycle() is some(steps) {
+    prove every pattern in first.loops { steps % pattern.rows.size == 0 }
+    prove first.cycle() is some(other) and steps % other == 0 and other <= steps
+  }
+}

@@ -144,3 +144,26 @@ proof fn figures_are_unique(first: Damage, second: Damage, song: Song, limit: In
   require is_damage_of(first, song, limit), is_damage_of(second, song, limit)
   claim first == second
 }
+
+// It has the damage of each whole cycle in the first `steps` steps.
+spec fn lists_cycles(opening: [Damage], song: Song, cycle: Int, steps: Int) -> Bool {
+  opening.size * cycle <= steps < (opening.size + 1) * cycle and every at in 0..opening.size {
+    opening[at].counts(ideal.cuts_between(song, at * cycle, at * cycle + cycle))
+  }
+}
+
+// The music repeats from less than a cycle before the end of the opening.
+proof fn opening_is_enough(played: Performance, song: Song, cycle: Int, steps: Int) {
+  require cycle > 0, lists_cycles(played.opening, song, cycle, steps)
+  require ideal.repeats_from(song, steps - cycle, cycle)
+  require played.later.counts(ideal.cuts_between(song, steps - cycle, steps))
+  claim played.describes(song, cycle)
+
+  prove every at: Step {
+    if at.step >= played.opening.size {
+      played.later.counts(ideal.cuts_between(song, at.step * cycle, at.step * cycle + cycle))
+    }
+  } by {
+    later_cycle_counts(played.later, song, steps - cycle, cycle, at.step * cycle)
+  }
+}
