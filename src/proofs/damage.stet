@@ -58,18 +58,12 @@ proof fn keeps_up_for_good(after: Performance, before: Performance, cycles: Int)
   }
 }
 
-proof fn at_or_above(cuts: [Tone], lowest: Int) {
-  claim cuts.count(cut => cut.priority >= lowest)
-    == cuts.count(cut => cut.priority == lowest) + cuts.count(cut => cut.priority >= lowest + 1)
-}
-
 proof fn amount_is_harm(damage: Damage, cuts: [Tone], measure: Int) {
   require damage.counts(cuts), 0 <= measure <= 9, every cut in cuts { cut.priority <= 9 }
   claim amount(damage, measure) == ideal.harm(cuts, measure)
 
   decreases 9 - measure
 
-  at_or_above(cuts, measure)
   if measure < 9 { amount_is_harm(damage, cuts, measure + 1) }
 }
 
@@ -111,6 +105,8 @@ pub proof fn never_falls_behind(
         <= ideal.harm(ideal.cuts_between(song, 0, cycles.step * cycle), measure)
     } by {
       total_is_harm(after, changed, cycle, cycles.step, measure)
+
+      // And the same for the song as it is.
       total_is_harm(before, song, cycle, cycles.step, measure)
     }
   }
