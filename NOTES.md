@@ -8,16 +8,19 @@ None.
 2. A note is only cut when every voice is taken. The lowest priority gives way, and of equals, the
    oldest.
 3. A note that's held across the end of its loop, or of the whole cycle, keeps its voice.
-4. I'm never told that more was checked than really was. If the cycle is too long, I'm told the span.
-5. However many whole cycles we play from the start, taking a suggestion never makes them worse. Nor
-   does it harm the repeating cycle, or the checked span if the cycle is too long. Taking it gives
-   the numbers that it promised.
+4. I'm never told that more was checked than really was. With a set, or if the cycle is too long,
+   I'm told the span.
+5. With a set, taking a suggestion never makes the set worse. With none, it never makes any number
+   of whole cycles from the start worse, and doesn't harm the repeating cycle, or the checked span
+   if the cycle is too long. Either way, taking it gives the numbers that it promised.
 6. The note list for rehearsal says what the synthesizer would really play, and when. If it
    can't be saved, I'm told.
 7. My table isn't lost: not by quitting or a signal, not by a failed save, and not to another copy
    of the program.
 8. A change that I made to table.json before a save is never lost to that save, and a kept file is
    never replaced.
+9. With a set, every figure, mark and note list is about just what we'd hear in it. Nothing that
+   would start after its end is counted, is listed or cuts a note.
 
 ## Other rules that a player would notice
 - A column is one loop, whose rows each hold a pitch, a length and a priority together.
@@ -29,24 +32,33 @@ None.
 - A new note takes the lowest free voice. A note that was cut doesn't come back.
 - Pitches go from C-1 to G9, lengths from 1 to 999 steps, priorities from 1 to 9 (9 is the highest),
   voices from 1 to 64 and the tempo from 20 to 300. Loops have no limit on their number or length.
+- A set's length is typed as digits, with commas only between thousands, or as a time. So `4,5` and
+  `+5` are refused. The first part of a time is any number of digits, as in `90:00`.
+- A set's time is shown like any other span's, so one bar at 120 bpm is "2 s".
+- A note that's cut in the set loses all of its remaining steps, even those past the set's end.
+- In the line-ups, a time that's past the set's last step is "not again in the set".
 - The damage "in each cycle" is that of a cycle once the music repeats. The checked span starts in
   silence and can be longer, so its list of cuts can have a different count.
-- After the checked span the same notes are cut, but they may be in other voices.
+- After a whole cycle's checked span the same notes are cut, but they may be in other voices.
 - The playhead keeps its place through an edit. Until the new check has got far enough, a key that
   moves it is refused, and `W` waits.
 - A suggestion is one change. A loop gets at most one shift, and a note one new length.
 - Worse means more steps lost, or more notes cut at or above any priority, in total from step 1 to
-  the end of a cycle. A cut, with all its lost steps, counts on the step where it happens. A change
-  that's worse is treated as one that doesn't help, so another shift or length may take its place.
-- If the cycle is too long, shifts are still suggested, and are judged on the checked span. One may
-  look better just by moving a clash beyond it.
-- Shifts that would only move the whole piece to another time aren't suggested. So a loop whose
-  rhythm's length shares no factor with the others' is never shifted. An empty loop has no rhythm.
+  the end of the set, or with no set, of a cycle. A cut, with all its lost steps, counts on the step
+  where it happens. A change that's worse is treated as one that doesn't help, so another shift or
+  length may take its place.
+- With a set, every shift of each loop is tried, up to half its rows each way. Of a loop's equally
+  good shifts, the smallest wins, and "later" beats "earlier".
+- With no set and a cycle that's too long, shifts are still suggested, and are judged on the checked
+  span. One may look better just by moving a clash beyond it.
+- With no set, shifts that would only move the whole piece to another time aren't suggested. So a
+  loop whose rhythm's length shares no factor with the others' isn't shifted. An empty loop has no
+  rhythm.
 - The lengths that are tried are one and two steps less, three quarters, and then repeated halves. A
   note loses more than half only if nothing gentler helps, and a shorter note has to save a cut.
-- A note list follows its last notes to their ends as if the loops went on, so it may show a cut just
-  after its span. A list of 16 bars begins with the notes that are held into them, and has fewer
-  bars near either end of the checked span.
+- A note list follows its last notes to their ends as the loops go on, up to the end of any set. So
+  it may show a cut just after its own span, but never after the set. A list of 16 bars begins with
+  the notes that are held into them, and has fewer bars near either end of the checked span.
 - Saving a note list replaces the earlier one of that name without asking.
 - Keys wait while a note list is written, so the table is saved first. After `q` or Ctrl-C, the
   lists that were asked for are finished. A signal gives them up, and any earlier files stay.
