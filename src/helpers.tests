@@ -1,5 +1,5 @@
 // Short ways to write the songs that tests play.
-import ./song { Length, Loop, Note, Priority, Song, VoiceCount }
+import ./song { Length, Loop, Note, Priority, SetBars, Song, VoiceCount }
 import ./survey { Limit, Survey }
 
 // Makes a loop of `size` rows, from notes that are written as (row, length, priority).
@@ -13,6 +13,13 @@ pub fn song_of(voices: VoiceCount, loops: [Loop]) -> Song { Song { voices, loops
 
 pub fn with_loop_added(song: Song, added: Loop) -> Song {
   Song { ..song, loops: song.loops + [added] }
+}
+
+pub fn with_set(song: Song, bars: SetBars) -> Song { Song { ..song, set_bars: bars } }
+
+// A's note is held over the end of each bar, where B cuts it if there's another bar.
+pub fn held_over_each_bar() -> Song {
+  song_of(1, [loop_of("A", 16, [(12, 8, 1)]), loop_of("B", 16, [(0, 1, 2)])])
 }
 
 pub fn surveyed(song: Song, limit: Limit = survey.default_limit) -> Survey {

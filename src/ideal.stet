@@ -1,5 +1,6 @@
-// The spec's rules for a whole performance, which starts in silence and never ends. Only claims use
-// this. It has no voices to hand out: a note is heard if too few others have a better right.
+// The spec's rules for a whole performance, which starts in silence, and only ends if there's a
+// set. Only claims use this. It has no voices to hand out: a note is heard if too few others have a
+// better right.
 part proofs/ideal
 
 import ./song { Song }
@@ -18,6 +19,11 @@ pub spec fn has_voice(tone: Tone, rivals: [Tone], voices: Int) -> Bool {
   rivals.count(rival => beats(rival, tone)) < voices
 }
 
+// No note starts after the last step of a set, whose bars have 16 steps.
+pub spec fn may_start(song: Song, step: Int) -> Bool {
+  if song.set_bars is some(bars) { step < bars * 16 }
+}
+
 // The table has this note sounding on this step, if nothing cuts it.
 pub spec fn is_written(song: Song, step: Int, tone: Tone) -> Bool {
   0 <= tone.age <= step and tone.age < tone.length and 0 <= tone.column < song.loops.size and {
@@ -25,6 +31,7 @@ pub spec fn is_written(song: Song, step: Int, tone: Tone) -> Bool {
     rows[(step - tone.age) % rows.size] is some(note)
       and note.length == tone.length
       and note.priority == tone.priority
+      and may_start(song, step - tone.age)
   }
 }
 
@@ -40,7 +47,7 @@ spec fn starting(song: Song, step: Int, columns: Int) -> [Tone] {
     result.has(tone) == (tone.age == 0 and tone.column < columns and is_written(song, step, tone))
   }
 
-  if columns == 0 { return [] }
+  if columns == 0 or not may_start(song, step) { return [] }
   column = columns - 1
   rows = song.loops[column].rows
   earlier = starting(song, step, column)
@@ -102,8 +109,11 @@ pub spec fn is_held(song: Song, step: Int, tone: Tone) -> Bool {
   tone.age < tone.length and is_heard(song, step - 1, aged(tone, -1))
 }
 
+// The table starts just the same notes this many steps later, which it can't if a set ends.
 pub spec fn is_line_up(song: Song, steps: Int) -> Bool {
-  steps >= 0 and every pattern in song.loops { steps % pattern.rows.size == 0 }
+  song.set_bars is none
+    and steps >= 0
+    and every pattern in song.loops { steps % pattern.rows.size == 0 }
 }
 
 // From this step on, just the same notes are heard and cut as `cycle` steps later.

@@ -25,7 +25,8 @@ pub fn draw_cuts(edit frame: Frame, state: App) {
   survey = state.survey
   total = survey.stretches.sum(stretch => stretch.cuts)
   place = timing.position(state.playhead())
-  styles.heading(edit frame, "Cuts from bar {place}, of {total.with_commas()} in the checked span")
+  scope = summary.span_scope_text(survey)
+  styles.heading(edit frame, "Cuts from bar {place}, of {total.with_commas()} {scope}")
 
   cuts = replay.cuts_from(survey, state.playhead(), max(frame.rows - 1, 0))
   if cuts.is_empty() { frame.put(1, 1, "None from here on.", styles.faint) }

@@ -7,7 +7,7 @@ import system { FakeDisk, FakeEnv, FakeLog, FakeStdin, FakeStdout }
 import tasks
 import unix { FakeTerminal }
 import extra/tui
-import ./helpers { loop_of, song_of, with_loop_added }
+import ./helpers { loop_of, song_of, with_loop_added, with_set }
 import ./screens { Screen }
 
 with Env = FakeEnv { vars: Map(), arguments: ["set", "--blank"] },
@@ -241,6 +241,9 @@ test "a file that isn't a valid table is left alone" {
     `{"loops":[{"name":"a","rows":[]}]}`,
     `{"voices":0,"loops":[{"name":"a","rows":[null]}]}`,
     `{"loops":[{"name":"a","rows":[{"pitch":60,"length":0,"priority":1}]}]}`,
+    `{"set_bars":0,"loops":[{"name":"a","rows":[null]}]}`,
+    `{"set_bars":62501,"loops":[{"name":"a","rows":[null]}]}`,
+    `{"set_bars":4.5,"loops":[{"name":"a","rows":[null]}]}`,
     `{"swing":3,"loops":[{"name":"a","rows":[null]}]}`,
   )
   Fs.files["set/table.json"] = copy contents.bytes
@@ -250,6 +253,13 @@ test "a file that isn't a valid table is left alone" {
 
 test "any table reads back as it was saved" (written: Song) {
   expect json.decode_saved<Song>(piece.table_text(written)) == written
+}
+
+test "a table from before there were sets has none, and is saved as it was" {
+  old_table = `{"tempo":90,"voices":2,"loops":[{"name":"a","rows":[null]}]}`
+  song = json.decode_saved<Song>(old_table)
+  expect song.set_bars is none and json.encode(song) == old_table
+  expect piece.table_text(with_set(song, 62_500)).contains(`"set_bars": 62500`)
 }
 
 test "a table that's there but can't be opened isn't replaced by a new one" {

@@ -1,5 +1,5 @@
-// A slow, plain synthesizer that's written from SPEC.md, and songs to try it on. It calls none of
-// the program's code.
+// A slow, plain synthesizer that's written from SPEC.md and NOTES.md, and songs to try it on. It
+// calls none of the program's code.
 import random
 import ./song { Loop, Note, Song }
 
@@ -19,6 +19,7 @@ pub fn hear(song: Song, steps: Int) -> List<Heard> {
   var notes = List<Heard>(), sounding = List<Size>()
   for step in 0..steps {
     for column, pattern in song.loops {
+      if song.set_bars is some(bars) and step / 16 + 1 > bars { break }
       row = step % pattern.rows.size
       note = pattern.rows[row] else continue
       sounding.push(notes.size)
@@ -83,6 +84,15 @@ pub type Drawn { small: SmallSong, seed: u32 }
 pub fn Drawn.song(self) -> Song {
   if each(true, false) { @small.song() } else { full_song(@seed) }
 }
+
+// A set of 1 to 6 bars may be shorter or longer than the cycle, and often ends inside a note.
+pub type DrawnSet { drawn: Drawn, bars: SmallSize }
+
+pub fn DrawnSet.song(self) -> Song { Song { ..@drawn.song(), set_bars: @bars } }
+pub fn DrawnSet.steps(self) -> Size { @bars * 16 }
+
+// By this step, the last note of every drawn set has rung out.
+pub const after_any_set = 6 * 16 + longest_note
 
 test "full songs often fill six voices, and have cuts of every priority" {
   songs = List.filled_by(100, seed => full_song(u32(seed))).filter(song => song.voices == 6)

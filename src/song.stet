@@ -2,20 +2,27 @@
 part proofs/song
 
 import json { Json }
+import ./timing { steps_per_bar }
 
 pub type Pitch = Int where 0 <= it <= 127   // A MIDI note number, so 60 is C4.
 pub type Length = Int where 1 <= it <= 999  // In steps. A step is a sixteenth note.
 pub type Priority = Int where 1 <= it <= 9  // The higher one keeps its voice.
 pub type VoiceCount = Int where 1 <= it <= 64
 pub type Tempo = Int where 20 <= it <= 300  // In quarter notes a minute.
+pub type SetBars = Int where 1 <= it <= 62_500
 
 pub data Note { pitch: Pitch, length: Length, priority: Priority }
 
 // There's a row for each step of the loop, and none is a rest.
 pub data Loop { name: Text, rows: List<Note?> } where rows.size > 0, "a loop needs a row"
 
-pub data Song { tempo: Tempo = 120, voices: VoiceCount = 6, loops: List<Loop> }
-  where loops.size > 0, "there has to be a loop"
+// With no set, the loops play for ever.
+pub data Song {
+  tempo: Tempo = 120,
+  voices: VoiceCount = 6,
+  set_bars: SetBars? = none,
+  loops: List<Loop>,
+} where loops.size > 0, "there has to be a loop"
 
 pub Song is Json { is_saved = true }
 
@@ -44,6 +51,11 @@ pub fn Song.with_loop(self, column: Size, take pattern: Loop) -> Song {
   changed.loops[column] = pattern
   changed
 }
+
+pub fn Song.set_steps(self) -> Size? { (try @set_bars) * steps_per_bar }
+
+// Says whether this step is past the set's last, so that no note starts on it.
+pub fn Song.is_over_by(self, step: Int) -> Bool { @set_steps() is some(end) and step >= end }
 
 // Returns the loop with all of its notes `steps` later, or earlier if that's negative. Notes that
 // pass one end come back in at the other.

@@ -20,6 +20,10 @@ fn coverage_text(survey: Survey) -> Text {
   checked = span_text(survey.span(), survey.song.tempo)
   match survey.coverage {
     :unfinished => "Checking… {checked} so far."
+    :whole_set => {
+      bars = (survey.span() / timing.steps_per_bar).with_noun("bar")
+      "Checked the set: {bars} ({timing.duration(survey.span(), survey.song.tempo)})."
+    }
     :too_long => "Too long to check in full. Checked only the first {checked}."
     :whole_cycle => {
       extra = survey.span() - (survey.cycle else panic("a cycle that was checked has a length"))
@@ -32,11 +36,17 @@ fn coverage_text(survey: Survey) -> Text {
   }
 }
 
+// Says what the survey's list of cuts covers.
+pub fn span_scope_text(survey: Survey) -> Str {
+  if survey.coverage is :whole_set { "in the set" } else { "in the checked span" }
+}
+
 // Says what the survey's damage is counted over.
 pub fn scope_text(survey: Survey) -> Str {
-  claim result == "in the checked span" or survey.coverage is :whole_cycle
+  claim (result == "in the set") == (survey.coverage is :whole_set)
+  claim result == "in the checked span" or result == "in the set" or survey.coverage is :whole_cycle
 
-  if survey.coverage is :whole_cycle { "in each cycle" } else { "in the checked span" }
+  if survey.coverage is :whole_cycle { "in each cycle" } else { span_scope_text(survey) }
 }
 
 fn damage_text(survey: Survey) -> Text {
@@ -46,6 +56,7 @@ fn damage_text(survey: Survey) -> Text {
   if survey.is_clean() { return "No note is ever cut." }
   cuts = survey.damage.cuts()
   if cuts == 0 {
+    if survey.coverage is :whole_set { return "No note is cut in the set." }
     return "No note is cut in the checked span. Later ones may be."
   }
 

@@ -1,5 +1,5 @@
-import ./helpers { loop_of, song_of, surveyed }
-import ./model { Drawn }
+import ./helpers { loop_of, song_of, surveyed, with_set }
+import ./model { Drawn, DrawnSet }
 import ./sample
 import ./screens { Screen }
 
@@ -80,5 +80,54 @@ test "at every point of a check, the words say no more than was checked" (drawn:
   expect (damage == "No note is ever cut.") == (is_whole and first_cut is none)
   if first_cut is some(step) {
     expect damage.ends_with("The first is at {timing.clock(step, survey.song.tempo)}.")
+  }
+}
+
+test "with a set, the cycle is still shown, and the cuts are counted in the set" {
+  var screen = Screen(with_set(sample.loops(), 1350))
+  expect screen.settle().lines()[1..4] == [
+    "The loops line up every 65,520 steps (2:16:30).",
+    "Checked the set: 1,350 bars (45:00).",
+    "6 notes are cut in the set, losing 6 steps. The first is at 12:42.000.",
+  ]
+
+  expect screen.press("i").contains("Cuts from bar 1.1.1, of 6 in the set")
+}
+
+test "a set says nothing of a cycle that's too long" {
+  loops = [
+    loop_of("A", 101, [(0, 1, 3)]),
+    loop_of("B", 103, [(0, 1, 2)]),
+    loop_of("C", 107, [(0, 1, 1)]),
+  ]
+
+  var screen = Screen(with_set(song_of(1, loops), 1000))
+  expect screen.settle().lines()[1..4] == [
+    "The loops line up every 1,113,121 steps (38:39:00).",
+    "Checked the set: 1,000 bars (33:20).",
+    "5 notes are cut in the set, losing 5 steps. The first is at 0:00.000.",
+  ]
+
+  cuts = screen.press("i").lines().filter(line => line.contains("never heard"))
+  expect cuts.map(line => line.words().list()[1])
+    == ["0:00.000", "0:00.000", "21:40.375", "22:30.875", "22:57.625"]
+}
+
+test "a set is only spoken of once it's checked, and nothing is said of later" (drawn: DrawnSet) {
+  var survey = Survey.new(drawn.song())
+  while not survey.is_finished() {
+    expect coverage_text(survey).starts_with("Checking… {survey.span()} step")
+    expect damage_text(survey).is_blank() and span_scope_text(survey) == "in the checked span"
+    _ = survey.advance(1)
+  }
+
+  expect coverage_text(survey).starts_with("Checked the set: {drawn.steps() / 16} bar")
+  cuts = model.hear(survey.song, model.after_any_set).filter_map(note => note.cut_at)
+  if cuts.min() is some(first) {
+    expect damage_text(survey).starts_with("{cuts.size} note")
+    expect damage_text(survey).contains(" cut in the set, losing ")
+    expect damage_text(survey).ends_with("at {timing.clock(first, survey.song.tempo)}.")
+  } else {
+    expect damage_text(survey) == "No note is cut in the set."
   }
 }

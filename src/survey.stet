@@ -1,4 +1,5 @@
-// Works through a song's combined cycle, a slice at a time so that the screen stays alive.
+// Works through a song's set, or its combined cycle if it has none, a slice at a time so that the
+// screen stays alive.
 //
 // One cycle isn't always enough. The first begins in silence, but the second begins with whatever
 // is held over from the first, and can have cuts that the first hadn't. So the survey goes on until
@@ -16,7 +17,7 @@ import ./synth { Cut, Strike, Synth }
 pub const default_limit = 1_000_000
 
 pub type Limit = Size where it > 0
-pub type Coverage = unfinished | whole_cycle | too_long
+pub type Coverage = unfinished | whole_set | whole_cycle | too_long
 
 // The span is divided into about this many stretches.
 const stretch_count = 1000
@@ -30,9 +31,9 @@ pub type Survey {
   pub readonly limit: Limit,
   pub readonly cycle: Int?,
   pub readonly coverage: Coverage = :unfinished,
-  // The cuts in one cycle once it repeats, or in the checked span if the cycle is too long.
+  // The cuts in one cycle once it repeats, or else in the set or the span of too long a cycle.
   pub readonly damage: Damage = Damage {},
-  // The cuts in each whole cycle that has been played. There are none if the cycle is too long.
+  // The cuts in each whole cycle that has been played. There are none unless a cycle is checked.
   opening: List<Damage> = [],
   // How often each note is cut in the checked span, by column and row.
   pub readonly cuts_by_note: List<List<Int>>,
@@ -44,13 +45,20 @@ pub type Survey {
   claim @cycle == @song.cycle() and @synth.voices.size == @song.voices
   claim @synth.follows(@song) and @echo.follows(@song)
   claim @echo.step
-    == if @cycle is some(steps) and steps <= @limit { max(@synth.step - steps, 0) } else { 0 }
+    == if checked_cycle(@song, @limit) is some(steps) { max(@synth.step - steps, 0) } else { 0 }
 
   // The damage is that of the steps that the echo hasn't reached: the last cycle, or else them all.
   claim @damage.counts(ideal.cuts_between(@song, @echo.step, @synth.step))
 
-  claim if @cycle is some(steps) and steps <= @limit {
+  claim if checked_cycle(@song, @limit) is some(steps) {
     lists_cycles(@opening, @song, steps, @synth.step)
+  }
+
+  // A set is played to its last step and no further, whatever the cycle and the limit are.
+  claim match @song.set_bars {
+    some(bars) => (@coverage is :unfinished and @synth.step < bars * 16)
+      or (@coverage is :whole_set and @synth.step == bars * 16)
+    none => @coverage is not :whole_set
   }
 
   // It only says that it covered the cycle if it played all of it.
@@ -65,14 +73,23 @@ pub type Survey {
 
   // It only gives up on a cycle that's over the limit, and then it has played up to the limit.
   claim if @coverage is :too_long { @synth.step == @limit and not is_within(@cycle, @limit) }
-  claim if @coverage is :unfinished { @synth.step < @limit or is_within(@cycle, @limit) }
+  claim if @coverage is :unfinished and @song.set_bars is none {
+    @synth.step < @limit or is_within(@cycle, @limit)
+  }
 
 spec fn is_within(cycle: Int?, limit: Int) -> Bool { cycle is some(steps) and steps <= limit }
 
-// These are the song's true figures: those of every cycle from some step on, or of the steps up to
-// the limit if the cycle is longer.
+// Returns the song's cycle if that's checked in full, which is when it fits and there's no set.
+pub spec fn checked_cycle(song: Song, limit: Int) -> Int? {
+  if song.set_bars is none and is_within(song.cycle(), limit) { song.cycle() } else { none }
+}
+
+// These are the song's true figures: those of its set, or else of every cycle from some step on, or
+// of the steps up to the limit if the cycle is longer.
 pub spec fn is_damage_of(damage: Damage, song: Song, limit: Int) -> Bool {
-  if song.cycle() is some(cycle) and cycle <= limit {
+  if song.set_bars is some(bars) {
+    damage.counts(ideal.cuts_between(song, 0, bars * 16))
+  } else if song.cycle() is some(cycle) and cycle <= limit {
     any from: Step { counts_each_cycle(damage, song, from.step, cycle) }
   } else {
     damage.counts(ideal.cuts_between(song, 0, limit))
@@ -95,7 +112,7 @@ pub fn Survey.new(song: Song, limit: Limit = default_limit) -> Survey {
     song,
     limit,
     cycle,
-    stretch_steps: min(cycle else limit, limit).ceil_div(stretch_count),
+    stretch_steps: (song.set_steps() else min(cycle else limit, limit)).ceil_div(stretch_count),
     cuts_by_note: song.loops.map(pattern => List.filled(pattern.rows.size, 0)),
     synth: Synth.new(song.voices),
     echo: Synth.new(song.voices),
@@ -109,7 +126,7 @@ pub fn Survey.is_finished(self) -> Bool { @coverage is not :unfinished }
 
 pub fn Survey.performance(self) -> Performance {
   require @is_finished()
-  claim if @cycle is some(steps) and steps <= @limit { result.describes(@song, steps) } by {
+  claim if checked_cycle(@song, @limit) is some(steps) { result.describes(@song, steps) } by {
     if @cycle is some(steps) { opening_is_enough(result, @song, steps, @synth.step) }
   }
 
@@ -182,7 +199,9 @@ fn Survey.play_step(edit self) {
   }
 
   proof step_added(@song, before, @damage, tones_of(cuts, step), @echo.step, step)
-  if @cycle is some(cycle) and cycle <= @limit {
+  if @song.set_bars is not none {
+    if @song.is_over_by(@synth.step) { @coverage = :whole_set }
+  } else if @cycle is some(cycle) and cycle <= @limit {
     // What the echo cuts is more than a cycle ago, so it no longer counts.
     if step >= cycle {
       spec with_old_cuts = @damage

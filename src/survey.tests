@@ -1,5 +1,5 @@
-import ./helpers { loop_of, song_of, surveyed, with_loop_added }
-import ./model { Drawn }
+import ./helpers { held_over_each_bar, loop_of, song_of, surveyed, with_loop_added, with_set }
+import ./model { Drawn, DrawnSet }
 
 // Adds up the model's cuts that happen from step `from` up to `to`.
 fn model_damage(song: Song, from: Int, to: Int) -> Damage {
@@ -96,4 +96,34 @@ test "working in slices gives the same answer" (drawn: Drawn) {
   var survey = Survey.new(song)
   while not survey.is_finished() { _ = survey.advance(1) }
   expect survey == surveyed(song)
+}
+
+test "a set is checked in full, whatever the cycle and the limit, and has the model's cuts" (
+  drawn: DrawnSet,
+) {
+  song = with_loop_added(drawn.song(), loop_of("rests", each(1, 101), []))
+  survey = surveyed(song, each(1, 100, default_limit))
+  expect survey.coverage is :whole_set and survey.span() == drawn.steps()
+  expect survey.damage == model_damage(song, 0, model.after_any_set)
+
+  var counts = song.loops.map(pattern => List.filled(pattern.rows.size, 0))
+  for note in model.hear(song, model.after_any_set) {
+    if note.cut_at is not none { counts[note.column][note.row] += 1 }
+  }
+
+  expect survey.cuts_by_note == counts
+}
+
+test "a cut counts in a set only if the note that causes it starts in the set" {
+  (bars, cuts, lost) = each((1, 0, 0), (2, 1, 4), (62_500, 62_499, 249_996))
+  survey = surveyed(with_set(held_over_each_bar(), bars))
+  expect survey.damage.cuts() == cuts and survey.damage.lost_steps == lost
+
+  // However short the cycle is, a long set doesn't keep a synthesizer for each step.
+  expect survey.stretches.size <= stretch_count
+}
+
+test "a set is checked even if the cycle is too long to count" {
+  survey = surveyed(with_set(song_of(6, List.filled_by(60, i => loop_of("a", i + 1, []))), 3))
+  expect survey.cycle is none and survey.coverage is :whole_set and survey.span() == 48
 }

@@ -51,6 +51,7 @@ spec fn all_outrank(voices: [Strike?], cut: Strike) -> Bool {
 // The table has this note at this step.
 spec fn is_due(strike: Strike, song: Song, step: Int) -> Bool {
   strike.start == step
+    and ideal.may_start(song, step)
     and song.loops.get(strike.column) is some(pattern)
     and strike.row == step % pattern.rows.size
     and pattern.rows[strike.row] == strike.note
@@ -71,13 +72,16 @@ pub fn strike_at(song: Song, column: Size, step: Size) -> Strike? {
         and strike.start == step
         and strike.row == step % rows.size
         and rows[strike.row] == strike.note
-      none => rows[step % rows.size] is none
+        and ideal.may_start(song, step)
+      none => rows[step % rows.size] is none or not ideal.may_start(song, step)
     }
   }
 
   rows = song.loops[column].rows
   row = step % rows.size
-  Strike { column, row, note: try rows[row], start: step }
+  note = try rows[row]
+  if song.is_over_by(step) { return none }
+  Strike { column, row, note, start: step }
 }
 
 // `step` is the next step to play, and `voices` has what sounded on the one before it.

@@ -1,5 +1,5 @@
-import ./helpers { loop_of, song_of }
-import ./model { Drawn }
+import ./helpers { held_over_each_bar, loop_of, song_of, with_set }
+import ./model { Drawn, DrawnSet }
 
 // Returns the step, the column and the start of each cut in the first `steps` steps.
 fn cuts_in(song: Song, steps: Int) -> List<(Int, Int, Int)> {
@@ -55,4 +55,23 @@ test "the cuts are those of the plain model" (drawn: Drawn) {
   expected = model.hear(song, 80)
     .filter_map(note => { note.cut_at.map(step => (step, note.column, note.start)) })
   expect cuts_in(song, 80).sorted() == expected.sorted()
+}
+
+test "after a set no note starts, and the last rings on in its voice to its full length" {
+  song = with_set(held_over_each_bar(), 1)
+  var synth = Synth.new(1)
+  for step in 0..40 {
+    expect synth.play_step(song).is_empty()
+    if step >= 12 {
+      expect synth.voices[0]?.start == if step < 20 { 12 } else { none }
+    }
+  }
+}
+
+test "the cuts of a set are the plain model's, and none comes after it" (drawn: DrawnSet) {
+  song = drawn.song()
+  expected = model.hear(song, model.after_any_set)
+    .filter_map(note => { note.cut_at.map(step => (step, note.column, note.start)) })
+  cuts = cuts_in(song, model.after_any_set)
+  expect cuts.sorted() == expected.sorted() and cuts.all(cut => cut.0 < drawn.steps())
 }
