@@ -60,7 +60,12 @@ pub fn draw_line_ups(edit frame: Frame, state: App) {
     next = (state.playhead() / period + 1) * period
     frame.put(1, y, name_cell(other.name), styles.of_loop(column))
     frame.append("every {summary.span_text(period, song.tempo)}".pad_end(36), styles.plain)
-    frame.append(" next at bar {timing.position(next)}", styles.faint)
+    if song.is_over_by(next) {
+      frame.append(" not again in the set", styles.faint)
+    } else {
+      frame.append(" next at bar {timing.position(next)}", styles.faint)
+    }
+
     y += 1
   }
 

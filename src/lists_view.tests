@@ -1,4 +1,4 @@
-import ./helpers { loop_of, song_of }
+import ./helpers { loop_of, song_of, with_set }
 import ./sample
 import ./screens { Screen }
 
@@ -38,6 +38,22 @@ test "the line-ups are those of the loop under the cursor" {
   expect text.contains("When Pad lines up with the others")
   expect text.contains("Bass       every 48 steps (6 s)                 next at bar 7.1.1")
   expect text.contains("Arp        every 168 steps (21 s)               next at bar 11.3.1")
+}
+
+test "a line-up that's past the set's last step is not again in the set" {
+  loops = [loop_of("A", 17, [(0, 1, 2)]), loop_of("B", 19, [(0, 1, 1)])]
+  (bars, next) = each((4, "not again in the set"), (21, "next at bar 21.1.4"))
+  var screen = Screen(with_set(song_of(1, loops), bars))
+  expect screen.press("ii").contains("B          every 323 steps (40.375 s)           {next}\n")
+}
+
+test "a line-up on the set's last step is in it, and one on the step after isn't" {
+  loops = [loop_of("A", 1, []), loop_of("B", 15, []), loop_of("C", 16, [])]
+  var screen = Screen(with_set(song_of(1, loops), 1))
+  text = screen.press("ii")
+  expect text.contains("every 15 steps (1.875 s)             next at bar 1.4.4")
+  expect text.contains("every 16 steps (2 s)                 not again in the set")
+  expect screen.press("L").count("not again in the set") == 2
 }
 
 test "hiding the pane gives its room to the table" {

@@ -1,5 +1,6 @@
-import ./helpers { loop_of, song_of, surveyed, with_loop_added }
+import ./helpers { held_over_each_bar, loop_of, song_of, surveyed, with_loop_added, with_set }
 import ./model { Drawn, Heard }
+import ./sample
 
 fn listed(survey: Survey, extent: Extent) -> Text {
   var bytes = List<u8>()
@@ -101,4 +102,50 @@ test "a list of 16 bars has the model's notes for those bars" (drawn: Drawn, at:
   })
 
   check_list(listed(surveyed(song, 500), :around(step)), song, expected)
+}
+
+test "a set's last note rings on whole, since nothing starts after the set to cut it" {
+  extent = each(Extent.checked_span, :around(0))
+  first_bar = listed(surveyed(with_set(held_over_each_bar(), 1)), extent)
+  expect first_bar.lines()[1..] == [
+    "0:00.000,0,125,1,1,1,B,1,C4,60,2,1,1,1,whole",
+    "0:01.500,1500,2500,1,4,1,A,13,C4,60,1,1,8,8,whole",
+  ]
+
+  expect listed(surveyed(with_set(held_over_each_bar(), 2)), extent).lines()[1..] == [
+    "0:00.000,0,125,1,1,1,B,1,C4,60,2,1,1,1,whole",
+    "0:01.500,1500,2000,1,4,1,A,13,C4,60,1,1,8,4,cut",
+    "0:02.000,2000,2125,2,1,1,B,1,C4,60,2,1,1,1,whole",
+    "0:03.500,3500,4500,2,4,1,A,13,C4,60,1,1,8,8,whole",
+  ]
+}
+
+test "a list that ends before the set does shows a later cut in the set, but none after it" {
+  song = song_of(1, [loop_of("a", 2000, [(127, 999, 1)]), loop_of("b", 2000, [(160, 1, 2)])])
+  (bars, ending) = each((10, ",999,999,whole\n"), (11, ",999,33,cut\n"))
+  expect listed(surveyed(with_set(song, bars)), :around(0)).ends_with(ending)
+}
+
+test "the sample's list has just the notes that start in its set" {
+  (bars, notes, whole) = each((1350, 26_320, 26_314), (381, 7428, 7428))
+  list = listed(surveyed(with_set(sample.loops(), bars)), :checked_span)
+  expect list.lines().size == 1 + notes and list.count(",whole\n") == whole
+}
+
+test "a set's lists have the model's notes, as they're heard with that ending" (
+  drawn: Drawn,
+  at: u8,
+) {
+  // With the longest of these, notes are held from one batch into a last one of a single bar.
+  bars = each(1, Int(at) % 24 + 1, batch_steps / 16 + 1)
+  song = with_set(drawn.song(), bars)
+  survey = surveyed(song)
+  heard = model.hear(song, bars * 16 + model.longest_note)
+  check_list(listed(survey, :checked_span), song, heard)
+
+  bar = Int(at) * 37 % bars
+  (from, to) = ((bar - 8) * 16, (bar + 8) * 16)
+  check_list(listed(survey, :around(bar * 16)), song, heard.filter(note => {
+    note.start < to and note.start + note.length > from and (note.cut_at else from) >= from
+  }))
 }

@@ -1,4 +1,4 @@
-import ./helpers { loop_of, song_of, surveyed }
+import ./helpers { held_over_each_bar, loop_of, song_of, surveyed, with_set }
 import ./model { Drawn }
 import ./sample
 import ./screens { Screen }
@@ -98,6 +98,36 @@ test "playing stops at the end of a partly checked cycle, and doesn't go round" 
   expect not screen.state.is_playing
 }
 
+test "playing stops on a set's last step, whether that's before or after the cycle's" {
+  var screen = Screen(with_set(song_of(1, [loop_of("a", each(4, 16, 50), [(3, 2, 1)])]), 1))
+  _ = screen.press(" ")
+  for step in 1..=20 {
+    screen.session.advance(125ms)
+    _ = screen.frame()
+    expect screen.state.playhead() == min(step, 15)
+  }
+
+  expect not screen.state.is_playing
+}
+
+test "a cut that would come just after the set is marked nowhere" {
+  var screen = Screen(with_set(held_over_each_bar(), 1))
+  text = screen.press("LL")
+  expect text.contains("Voices at bar 1.4.4") and not text.contains("×")
+  expect text.contains(" cut\n") and text.contains(" all {"·".repeat(16)}\n")
+  expect screen.press(each("n", "p")).contains("There's no cut in the checked span.")
+  expect screen.press("i").contains("of 0 in the set")
+}
+
+test "n, p and a jump keep to the set" {
+  var screen = Screen(with_set(held_over_each_bar(), 3))
+  for (key, bar) in [("n", 2), ("n", 3), ("n", 2), ("p", 3), ("j1\r", 1), ("j3\r", 3)] {
+    expect screen.press(key).contains("Voices at bar {bar}.1.1")
+  }
+
+  expect screen.press("j4\r").contains("The checked span has bars 1 to 3.")
+}
+
 test "each of six voices has its own lane, and a screen with fewer says so" {
   loops = List.filled_by(6, at => loop_of("a", 8, [(at, 8 - at, 1)]))
   var screen = Screen(song_of(6, loops))
@@ -167,7 +197,7 @@ test "during a check, a key does what it would after it, or nothing and says so"
   checked: u8,
   place: u8,
 ) {
-  song = drawn.song()
+  song = Song { ..drawn.song(), set_bars: each(none, 3) }
   key = each("h", "l", "H", "L", "n", "p", "w", "W", "j3\r")
   var late = Screen(song)
   late.state.wanted_step = Int(place) * 37 % 70  // Generated numbers are mostly small.
