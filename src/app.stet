@@ -21,6 +21,7 @@ pub type Pane = voices | cuts | line_ups | hidden
 pub table Question | title: Str {
   loop_name        | "New name for this loop"
   bar              | "Jump to bar"
+  set_length       | "Length of the set: bars, M:SS or H:MM:SS"
 }
 
 pub data App {
@@ -175,6 +176,7 @@ pub fn App.submit_answer(edit self) {
   match question {
     :loop_name => @change((edit editing) => editing.rename(answer))
     :bar => @jump_to_bar(answer.replace(",", "").to_int())
+    :set_length => @change((edit editing) => editing.type_set_length(answer))
   }
 }
 

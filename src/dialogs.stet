@@ -15,6 +15,7 @@ const key_list: List<(Text, Text)> = [
   ("< >", "shift this loop earlier or later"),
   ("N X r", "add, remove or rename a loop"),
   ("v V, t T", "fewer or more voices, a slower or faster tempo"),
+  ("m", "give the length of the set, as bars or a time. 0 is none"),
   ("u U", "undo, redo"),
   ("n p", "go to the next or the previous cut"),
   ("h l, H L, j", "move the playhead by a step or a bar, or jump to a bar"),

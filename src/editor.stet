@@ -1,5 +1,6 @@
 // The table as the player edits it: a cursor, the changes that keys make, and undo.
-import ./song { Length, Loop, Note, Pitch, Priority, Song, Tempo, VoiceCount }
+import ./song { Length, Loop, Note, Pitch, Priority, SetBars, Song, Tempo, VoiceCount }
+import ./timing
 
 const new_loop_rows = 16
 
@@ -14,6 +15,7 @@ pub table Refusal | message: Str {
   priority_range  | "Priorities go from 1 to 9."
   voices_range    | "There can be from 1 to 64 voices."
   tempo_range     | "The tempo goes from 20 to 300."
+  set_range       | "A set has 1 to 62,500 bars. Type the bars, M:SS or H:MM:SS, or 0 for no set."
   last_row        | "A loop needs at least one row."
   last_loop       | "The table needs at least one loop."
   nothing_to_undo | "There's nothing to undo."
@@ -185,4 +187,12 @@ pub fn Editor.change_voices(edit self, amount: Int) {
 pub fn Editor.change_tempo(edit self, amount: Int) {
   tempo = Tempo.of(@song.tempo + amount) else fail Refusal.tempo_range
   @replace_song(Song { ..@song, tempo })
+}
+
+// An answer that comes to 0 takes the set away.
+pub fn Editor.type_set_length(edit self, answer: Str) {
+  bars = timing.parse_bars(answer, @song.tempo) else fail Refusal.set_range
+  set_bars = SetBars.of(bars)
+  if set_bars is none and bars != 0 { fail Refusal.set_range }
+  @replace_song(Song { ..@song, set_bars })
 }

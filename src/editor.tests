@@ -73,7 +73,43 @@ test "an edit after an undo leaves nothing to redo over it" {
   expect editor.note()?.pitch == 64
 }
 
-type Edit = move(i8) | letter | digit | rest | shift | grow | shrink | add | remove
+test "a time gives the fewest bars that last so long, or is refused" (
+  tempo: Tempo,
+  hours: u8,
+  rest: u16,
+) {
+  (minutes, seconds) = (Int(rest) * 37 / 60 % 60, Int(rest) * 37 % 60)
+  answer = each(
+    "{hours}:{minutes.zero_pad(2)}:{seconds.zero_pad(2)}",
+    "{Int(hours) * 60 + minutes}:{seconds.zero_pad(2)}",
+  )
+
+  // A minute has `tempo` beats, and a bar has four.
+  var bars = 0
+  while bars * 4 * 60 < (Int(hours) * 3600 + minutes * 60 + seconds) * tempo { bars += 1 }
+
+  var editor = Editor.new(Song { ..two_loops().song, tempo, set_bars: 7 })
+  if bars > 62_500 {
+    expect editor.type_set_length(answer) fails :set_range
+  } else {
+    editor.type_set_length(answer)
+    expect (editor.song.set_bars else 0) == bars
+  }
+}
+
+test "only a change of the set's length changes it" {
+  var editor = two_loops()
+  editor.type_set_length("9")
+  editor.type_letter(2)
+  editor.shift(1)
+  editor.add_loop()
+  editor.remove_loop()
+  editor.change_voices(1)
+  editor.change_tempo(1)
+  expect editor.song.set_bars == 9
+}
+
+type Edit = move(i8) | letter | digit | rest | shift | grow | shrink | add | remove | set(u8)
 
 test "undo goes back through every edit, and redo returns" (edits: List<Edit>) {
   var editor = two_loops(), versions: List<Song> = [editor.song]
@@ -89,6 +125,7 @@ test "undo goes back through every edit, and redo returns" (edits: List<Edit>) {
         :shrink => editor.remove_last_row()
         :add => editor.add_loop()
         :remove => editor.remove_loop()
+        :set(bars) => editor.type_set_length("{bars}")
       }
     } catch _ {
       expect versions.last() == editor.song

@@ -60,6 +60,7 @@ fn press(edit state: App, key: Key, mods: Mods) {
     :char('?') => state.is_showing_keys = true
     :char('r') => state.ask(:loop_name)
     :char('j') => state.ask(:bar)
+    :char('m') => state.ask(:set_length)
     :char('i') => state.next_pane()
     :char('n') => state.next_cut()
     :char('p') => state.previous_cut()

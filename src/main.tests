@@ -36,6 +36,15 @@ test "q saves and quits, the terminal is put back, and the next run carries on" 
   expect main() == 0 and first_saved_pitch() == 72
 }
 
+test "the set is saved in bars, and the next run lists just its notes" {
+  run_as_written()
+  Stdin.after(1s, "c{"T".repeat(13)}m45:00\rTq")
+  expect main() == 0 and io.read_text("set/table.json").contains(`"set_bars": 1497`)
+  Stdin.after(1s, "wq")
+  expect main() == 0 and Stdout.out.contains("1,497 bars (44:41)")
+  expect io.read_text("set/notes.csv").lines().size == 1 + 1497
+}
+
 test "Ctrl-C isn't a success, but it saves" {
   run_as_written()
   Stdin.after(1s, "d\x03")

@@ -50,6 +50,42 @@ pub fn duration(steps: Int, tempo: Tempo) -> Text {
   if ms < 60_000 { "{F64(ms) / 1000.0} s" } else { whole_seconds(ms / 1000) }
 }
 
+// Reads a whole number such as 1350 or 1,350. To us 4,5 is a fraction, so a comma has to be between
+// thousands.
+fn parse_count(text: Str) -> Int? {
+  count = try text.replace(",", "").parse_digits(10)
+  if text.has(',') and text != count.with_commas() { return none }
+  count
+}
+
+// Reads M:SS or H:MM:SS.
+fn parse_seconds(text: Str) -> Int? {
+  parts = text.split(':').list()
+  if not 2 <= parts.size <= 3 { return none }
+
+  var seconds = try parts[0].parse_digits(10)
+  for part in parts[1..] {
+    sixtieths = try part.parse_digits(10)
+    if part.size != 2 or sixtieths >= 60 { return none }
+    seconds = try (try seconds.checked_mul(60)).checked_add(sixtieths)
+  }
+
+  seconds
+}
+
+// Returns the fewest bars that last this long, or none if there are too many to count.
+fn bars_lasting(seconds: Int, tempo: Tempo) -> Int? {
+  // A bar has four beats, so it lasts 240 / `tempo` seconds.
+  claim if result is some(bars) { (bars - 1) * 240 < seconds * tempo <= bars * 240 }
+
+  (try seconds.checked_mul(tempo * steps_per_beat)).ceil_div(60 * steps_per_bar)
+}
+
+// Reads a length as a number of bars, or as a time that's rounded up to whole bars.
+pub fn parse_bars(text: Str, tempo: Tempo) -> Int? {
+  if text.has(':') { bars_lasting(try parse_seconds(text), tempo) } else { parse_count(text) }
+}
+
 expect position(0) == "1.1.1" and position(15) == "1.4.4" and position(6096) == "382.1.1"
 expect clock(10, 120) == "0:01.250" and clock(65_520, 120) == "2:16:30.000"
 expect clock(1, 133) == "0:00.113" and clock(532_000, 133) == "16:40:00.000"

@@ -63,14 +63,14 @@ type Width = Int where 1 <= it <= 100
 type Height = Int where 1 <= it <= 30
 
 const special_keys = ["\x1b[A", "\x1b[B", "\x1b[C", "\x1b[D", "\x1b[H", "\x1b[F", "\x1b[5~", "\x1b"]
-const letters = "\t\r abg0159+-.[]<>NXvVtTuUnphlHLjris?wW"
+const letters = "\t\r abg0159+-.[]<>NXvVtTuUnphlHLjmris?wW"
 
 test "no keys crash it on a screen of any size" (
   drawn: Drawn,
   size: (Width, Height),
   choices: [u8; 30],
 ) {
-  var screen = Screen(drawn.song(), size)
+  var screen = Screen(Song { ..drawn.song(), set_bars: each(none, 2) }, size)
   for choice in choices {
     at = choice % (special_keys.size + letters.size)
     _ = screen.press(
