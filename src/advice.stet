@@ -3,7 +3,7 @@
 import ./damage { Damage, Performance, is_no_worse }
 import ./ideal
 import ./song { Length, Loop, Note, Song, common_period, same_cycle }
-import ./survey { Limit, Survey, figures_are_true, is_damage_of }
+import ./survey { Limit, Survey, checked_cycle, figures_are_true, is_damage_of }
 
 pub type Change = shift(column: Size, steps: Int) | shorten(column: Size, row: Size, length: Length)
 
@@ -25,6 +25,7 @@ pub fn note_at(song: Song, column: Size, row: Size) -> Note {
 
 pub fn Change.applied_to(self, song: Song) -> Song {
   claim result.cycle() == song.cycle() by { same_cycle(result, song) }
+  claim result.set_bars == song.set_bars
 
   match self {
     :shift(column, steps) => song.with_loop(column, song.loops[column].shifted(steps))
@@ -77,7 +78,13 @@ fn ideas_for(song: Song) -> List<Change> {
   var ideas = List<Change>()
   periods = song.loops.map(pattern => rhythm_period(pattern))
   for column in 0..song.loops.size {
-    idle = idle_shift(periods, column)
+    // In a set only a whole turn is idle, since any other shift may move a clash past the end.
+    idle = if song.set_bars is none {
+      idle_shift(periods, column)
+    } else {
+      song.loops[column].rows.size
+    }
+
     for steps in 1..=idle / 2 {
       ideas.push(:shift(column, steps))
       if steps * 2 < idle { ideas.push(:shift(column, -steps)) }
@@ -126,7 +133,7 @@ pub type Search {
 
   // If the whole cycle is checked, it's no worse over any number of cycles from the start, either.
   claim every suggestion in @found { spares_opening(suggestion.change, @song, @limit) }
-  claim if @song.cycle() is some(cycle) and cycle <= @limit { @performance.describes(@song, cycle) }
+  claim if checked_cycle(@song, @limit) is some(cycle) { @performance.describes(@song, cycle) }
 
   // Both are the true figures: of the song as it is, and of the song with that change made.
   claim is_damage_of(@before, @song, @limit)
@@ -135,6 +142,7 @@ pub type Search {
     @tried < @ideas.size
       and trial.limit == @limit
       and trial.cycle == @song.cycle()
+      and trial.song.set_bars == @song.set_bars
       and changed(@ideas[@tried], @song) == trial.song
   }
 
@@ -145,7 +153,7 @@ spec fn is_true_of(suggestion: Suggestion, song: Song, limit: Int) -> Bool {
 }
 
 spec fn spares_opening(change: Change, song: Song, limit: Int) -> Bool {
-  if song.cycle() is some(cycle) and cycle <= limit {
+  if checked_cycle(song, limit) is some(cycle) {
     changed(change, song) is some(after) and ideal.is_never_behind(after, song, cycle)
   }
 }
@@ -210,7 +218,7 @@ pub fn Search.advance(edit self, work: Int) {
       // We always start from silence, so a change that harms the first cycles doesn't help.
       performance = trial.performance()
       if performance.is_within(@performance) {
-        prove if @song.cycle() is some(cycle) and cycle <= @limit {
+        prove if checked_cycle(@song, @limit) is some(cycle) {
           ideal.is_never_behind(trial.song, @song, cycle)
         } by {
           if trial.cycle is some(cycle) {

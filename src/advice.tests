@@ -1,6 +1,6 @@
 import ./advice_view
-import ./helpers { loop_of, song_of, surveyed, with_loop_added }
-import ./model { Drawn }
+import ./helpers { loop_of, song_of, surveyed, with_loop_added, with_set }
+import ./model { Drawn, DrawnSet }
 import ./sample
 
 fn suggestions(
@@ -242,4 +242,101 @@ test "a change that helps and is never behind is suggested, or one that's as goo
 
     expect (kept.after.cuts(), kept.after.lost_steps) <= (after.cuts(), after.lost_steps)
   }
+}
+
+test "in a set of 45 minutes, the sample has ten suggestions" {
+  expect listed(with_set(sample.loops(), 1350)) == [
+    ("Shift Bass 3 steps later", 0, 0),
+    ("Shift Pad 3 steps later", 0, 0),
+    ("Shorten Pad row 21 A3, 5 → 4", 0, 0),
+    ("Shorten Lead row 7 E4, 4 → 2", 3, 3),
+    ("Shorten Lead row 16 G4, 3 → 1", 3, 3),
+    ("Shift Arp 1 step earlier", 4, 4),
+    ("Shift Lead 2 steps earlier", 4, 4),
+    ("Shift Bell 1 step later", 4, 4),
+    ("Shift Stab 6 steps earlier", 4, 4),
+    ("Shorten Arp row 6 E5, 2 → 1", 4, 4),
+  ]
+}
+
+fn figures(song: Song) -> (Int, Int) {
+  damage = surveyed(song).damage
+  (damage.cuts(), damage.lost_steps)
+}
+
+test "a shift helps if it moves a clash past the end of the set" {
+  song = song_of(1, [loop_of("A", 17, [(0, 1, 2)]), loop_of("B", 19, [(0, 1, 1)])])
+  expect listed(song).is_empty() and figures(with_set(song, 4)) == (1, 1)
+  expect listed(with_set(song, 4))
+    == [("Shift A 1 step later", 0, 0), ("Shift B 1 step later", 0, 0)]
+  expect figures(with_set(song, 20)) == (1, 1) and listed(with_set(song, 20)).is_empty()
+}
+
+test "with a set, a change is judged on the set alone, and not on its first cycles" {
+  song = song_of(1, [loop_of("A", 8, [(7, 7, 3)]), loop_of("B", 8, [(1, 7, 1)])])
+  expect listed(song).is_empty() and figures(with_set(song, 10)) == (20, 134)
+  expect listed(with_set(song, 10)) == [
+    ("Shorten B row 2 C4, 7 → 4", 19, 76),
+    ("Shift B 1 step earlier", 19, 133),
+    ("Shift A 3 steps later", 20, 120),
+  ]
+}
+
+test "in a set, a loop is shifted by as much as half its rows, and later wins a tie" {
+  // Only the row that's opposite B's note is free.
+  song = song_of(1, [loop_of("A", 8, [(5, 7, 2)]), loop_of("B", 8, [(0, 1, 1)])])
+  expect changes(with_set(song, 4)).has(:shift(1, 4))
+}
+
+// Returns the priority of each note that the model ever cuts, and the steps that they lose.
+fn set_cuts(song: Song) -> (List<Int>, Int) { model_cuts(song, 0, model.after_any_set) }
+
+fn is_worse(after: (List<Int>, Int), before: (List<Int>, Int)) -> Bool {
+  after.1 > before.1 or List.filled_by(9, at => at + 1).any(lowest => {
+    after.0.count(priority => priority >= lowest) > before.0.count(priority => priority >= lowest)
+  })
+}
+
+test "in the model, each suggestion for a set does what it promised, and no harm" (
+  drawn: DrawnSet,
+) {
+  song = drawn.song()
+  before = set_cuts(song)
+  for suggestion in suggestions(song, work: 500, limit: each(1, survey.default_limit)) {
+    after = set_cuts(suggestion.change.applied_to(song))
+    expect (after.0.size, after.1) == (suggestion.after.cuts(), suggestion.after.lost_steps)
+    expect not is_worse(after, before) and (after.0.size < before.0.size or after.1 < before.1)
+  }
+}
+
+test "in a set, each loop gets the model's best shift: the smallest, and later before earlier" (
+  drawn: DrawnSet,
+) {
+  song = drawn.song()
+  before = set_cuts(song)
+  found = changes(song)
+  for column, pattern in song.loops {
+    var helpful = List<(Int, Int, Int)>()
+    for steps in -pattern.rows.size / 2..=pattern.rows.size / 2 {
+      after = set_cuts(song.with_loop(column, pattern.shifted(steps)))
+      if is_worse(after, before) or (after.0.size, after.1) == (before.0.size, before.1) {
+        continue
+      }
+
+      helpful.push((after.0.size, after.1, steps))
+    }
+
+    best = helpful.min_by(((cuts, lost, steps)) => (cuts, lost, steps.abs(), steps < 0))
+    expect found.first_where(change => change.target() == Target { column, row: none })
+      == best.map(shift => Change.shift(column, shift.2))
+  }
+}
+
+test "a short set is soon searched, whether its cycle is short or long" {
+  // These line up every 103 or 1,113,121 steps.
+  sizes = each([103, 103, 103], [101, 103, 107])
+  song = with_set(song_of(1, sizes.map(size => loop_of("a", size, [(0, 1, 1)]))), 4)
+  var search = Search.new(surveyed(song))
+  search.advance(5_000_000)
+  expect search.is_finished() and not search.found.is_empty()
 }

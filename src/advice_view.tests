@@ -1,4 +1,4 @@
-import ./helpers { loop_of, song_of }
+import ./helpers { loop_of, song_of, with_set }
 import ./model { Drawn }
 import ./screens { Screen, down, escape }
 
@@ -77,8 +77,20 @@ test "on a cycle that's too long, the figures are the span's, and come true" {
   expect screen.settle().contains("1 note is cut in the checked span, losing 1 step.")
 }
 
+test "giving a length while the suggestions are open takes none, and makes them the set's" {
+  var screen = clash()
+  song = screen.state.editor.song
+  expect figures_of(screen.press("s"), "As it is now") == "1 1"
+  text = screen.press("m5\r")
+  expect screen.state.editor.song == with_set(song, 5)
+  expect text.contains("Suggestions, with the damage in the set")
+  expect figures_of(text, "As it is now") == "10 10"
+  expect screen.press("m{escape}").contains("Suggestions")
+  expect screen.press("\r").contains("No note is cut in the set.")
+}
+
 test "whichever suggestion is taken, the check then gives its figures" (drawn: Drawn, lines: u8) {
-  var screen = Screen(drawn.song())
+  var screen = Screen(Song { ..drawn.song(), set_bars: each(none, 3) })
   _ = screen.press("s")
   _ = screen.settle()
   search = screen.state.search else panic("it has settled")
