@@ -5,6 +5,8 @@ import ./ideal
 import ./song { Length, Loop, Note, Song, common_period, same_cycle }
 import ./survey { Limit, Survey, checked_cycle, figures_are_true, is_damage_of }
 
+const work_to_copy_row = 6  // In the units of `Survey.advance`.
+
 pub type Change = shift(column: Size, steps: Int) | shorten(column: Size, row: Size, length: Length)
 
 // A loop has at most one suggested shift, and a note at most one suggested length.
@@ -200,6 +202,16 @@ fn Search.consider(edit self, suggestion: Suggestion) {
   @found.sort_by(each => each.rank())
 }
 
+// A trial begins by copying the table. That's nothing beside playing a cycle, but it may take far
+// longer than playing a short set.
+fn copying_work(song: Song) -> Int {
+  if song.set_bars is none {
+    0
+  } else {
+    song.loops.sum(pattern => pattern.rows.size) * work_to_copy_row
+  }
+}
+
 // Goes on until it's finished or has done about this much work, as `Survey.advance` does.
 pub fn Search.advance(edit self, work: Int) {
   var left = work
@@ -213,6 +225,7 @@ pub fn Search.advance(edit self, work: Int) {
         return
       }
 
+      left -= copying_work(@song)
       proof figures_are_true(trial)
 
       // We always start from silence, so a change that harms the first cycles doesn't help.

@@ -340,3 +340,10 @@ test "a short set is soon searched, whether its cycle is short or long" {
   search.advance(5_000_000)
   expect search.is_finished() and not search.found.is_empty()
 }
+
+test "a short set of a very long loop is searched in slices, so that keys don't wait" {
+  loops = [loop_of("a", 30_000, [(0, 1, 1)]), loop_of("b", 4, [(0, 1, 2)])]
+  var search = Search.new(surveyed(with_set(song_of(1, loops), 1)))
+  search.advance(1_000_000)
+  expect 0 < search.tried < 10
+}
