@@ -160,6 +160,20 @@ spec fn spares_opening(change: Change, song: Song, limit: Int) -> Bool {
   }
 }
 
+// Taking a suggestion leaves the set as long as it was, and what's heard in it is no worse.
+pub proof fn never_harms_set(search: Search, at: Size) {
+  require at < search.found.size
+  claim if search.song.set_bars is some(bars) {
+    after = search.found[at].change.applied_to(search.song)
+    after.set_bars == bars and ideal.is_no_worse_up_to(after, search.song, bars * 16)
+  }
+
+  suggestion = search.found[at]
+  if search.song.set_bars is some(bars) and changed(suggestion.change, search.song) is some(after) {
+    damage.figures_show_harm(suggestion.after, after, search.before, search.song, bars * 16)
+  }
+}
+
 pub fn Search.new(survey: Survey) -> Search {
   require survey.is_finished()
 

@@ -1,4 +1,5 @@
 // Plays any part of the checked span again, to see just what happens there.
+import ./ideal
 import ./survey { Survey }
 import ./synth { Cut, Strike, Synth }
 
@@ -21,6 +22,11 @@ fn synth_before(survey: Survey, step: Size) -> Synth {
 // oldest first. Each is followed to its end, even if that's after `to`.
 pub fn notes_between(survey: Survey, from: Size, to: Size) -> List<Played> {
   require from < to <= survey.span()
+
+  // Nothing after the end of a set cuts a note.
+  claim every note in result {
+    if note.cut_at is some(step) { ideal.may_start(survey.song, step) }
+  }
 
   var player = synth_before(survey, from)
   var notes = player.held_over()

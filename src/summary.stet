@@ -50,13 +50,18 @@ pub fn scope_text(survey: Survey) -> Str {
 }
 
 fn damage_text(survey: Survey) -> Text {
-  claim if result == "No note is ever cut." { ideal.has_no_cut(survey.song) }
+  claim if result == "No note is ever cut." {
+    survey.song.set_bars is none and ideal.has_no_cut(survey.song)
+  }
+
+  claim (result == "No note is cut in the set.")
+    == (survey.coverage is :whole_set and ideal.has_no_cut(survey.song))
 
   if not survey.is_finished() { return " " }
   if survey.is_clean() { return "No note is ever cut." }
+  if survey.is_clean_set() { return "No note is cut in the set." }
   cuts = survey.damage.cuts()
   if cuts == 0 {
-    if survey.coverage is :whole_set { return "No note is cut in the set." }
     return "No note is cut in the checked span. Later ones may be."
   }
 

@@ -145,6 +145,14 @@ pub proof fn figures_are_true(survey: Survey) {
   }
 }
 
+// However long we listen after a set, its figures are those of all that's ever cut.
+pub proof fn set_figures_are_final(survey: Survey, later: Step) {
+  require survey.is_finished(), not ideal.may_start(survey.song, later.step)
+  claim survey.damage.counts(ideal.cuts_between(survey.song, 0, later.step))
+
+  ideal.set_has_every_cut(survey.song, survey.synth.step, later.step)
+}
+
 // A song has only one set of true figures, so a finished survey gives any that were promised.
 pub proof fn keeps_promise(survey: Survey, promised: Damage) {
   require survey.is_finished(), is_damage_of(promised, survey.song, survey.limit)
@@ -162,6 +170,13 @@ pub fn Survey.is_clean(self) -> Bool {
   }
 
   @coverage is :whole_cycle and @damage.cuts() == 0
+}
+
+// Says whether a set was checked and no note is cut in it, or while its last notes ring on.
+pub fn Survey.is_clean_set(self) -> Bool {
+  claim result == (@coverage is :whole_set and ideal.has_no_cut(@song)) by { clean_set(self) }
+
+  @coverage is :whole_set and @damage.cuts() == 0
 }
 
 // Says whether `later` holds the same notes as `earlier`, as far along. Which voice has which note

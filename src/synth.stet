@@ -205,6 +205,11 @@ pub fn Synth.play_step(edit self, song: Song) -> List<Strike> {
   claim every cut in result { is_due_or_held(cut, song, old @step, old @voices) }
   claim result.all_distinct(cut => (cut.start, cut.column))
 
+  // Once a set is over, nothing is cut and nothing new is heard.
+  claim if not ideal.may_start(song, old @step) {
+    result.is_empty() and every voice in @voices { voice is none or (old @voices).has(voice) }
+  }
+
   // A new note passes over no free voice.
   claim every at in 0..@voices.size {
     if @voices[at] is some(strike) and strike.start == old @step {

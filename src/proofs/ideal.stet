@@ -1,5 +1,5 @@
 // What follows from the rules: a performance repeats once its held notes do, and if it then has no
-// cut, it never had one.
+// cut, it never had one. Nothing is cut after a set.
 part of ideal
 
 pub proof fn who_asks(song: Song, step: Int, tone: Tone) {
@@ -203,4 +203,41 @@ pub proof fn clean_cycle_is_enough(song: Song, from: Int, cycle: Int) {
 pub proof fn no_cuts_between(song: Song, from: Int, to: Int) {
   require has_no_cut(song)
   claim cuts_between(song, from, to).size == 0
+}
+
+// With no new note, each note's rivals are among those that it had on the step before.
+proof fn no_cut_after_set(song: Song, step: Int, tone: Tone) {
+  require step >= 0, not may_start(song, step)
+  claim not is_cut(song, step, tone)
+
+  better = asking(song, step).filter(rival => beats(rival, tone))
+  earlier = asking(song, step - 1).filter(rival => beats(rival, aged(tone, -1)))
+  pigeonhole(better, rival => aged(rival, -1), earlier)
+}
+
+pub proof fn set_has_every_cut(song: Song, end: Int, to: Int) {
+  require 0 <= end <= to, not may_start(song, end)
+  claim cuts_between(song, 0, to) == cuts_between(song, 0, end)
+
+  decreases to - end
+
+  if to > end {
+    set_has_every_cut(song, end, to - 1)
+    if cuts_on(song, to - 1).first() is some(tone) { no_cut_after_set(song, to - 1, tone) }
+  }
+}
+
+pub proof fn clean_set_is_enough(song: Song, end: Int) {
+  require end >= 0, not may_start(song, end), cuts_between(song, 0, end).size == 0
+  claim has_no_cut(song)
+
+  prove every at: Step { cuts_on(song, at.step).size == 0 } by {
+    if cuts_on(song, at.step).first() is some(tone) {
+      if at.step < end {
+        between_has(song, 0, end, at.step, tone)
+      } else {
+        no_cut_after_set(song, at.step, tone)
+      }
+    }
+  }
 }

@@ -109,6 +109,19 @@ proof fn clean_for_good(survey: Survey) {
   }
 }
 
+proof fn clean_set(survey: Survey) {
+  claim if survey.coverage is :whole_set {
+    (survey.damage.by_priority.sum() == 0) == ideal.has_no_cut(survey.song)
+  }
+
+  if survey.coverage is :whole_set and survey.damage.by_priority.sum() == 0 {
+    none_counted(survey.damage, ideal.cuts_between(survey.song, 0, survey.synth.step))
+    ideal.clean_set_is_enough(survey.song, survey.synth.step)
+  }
+
+  if ideal.has_no_cut(survey.song) { ideal.no_cuts_between(survey.song, 0, survey.synth.step) }
+}
+
 // Moving a cycle on by a step leaves out the same cuts as it takes in.
 proof fn later_cycle_counts(damage: Damage, song: Song, from: Int, cycle: Int, step: Int) {
   require cycle > 0, step >= from, ideal.repeats_from(song, from, cycle)
