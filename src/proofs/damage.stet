@@ -124,12 +124,13 @@ pub proof fn figures_show_harm(
   require before.counts(ideal.cuts_between(song, 0, steps))
   claim ideal.is_no_worse_up_to(changed, song, steps)
 
-  no_amount_is_worse(after, before)
   prove every measure in 0..10 {
     ideal.harm(ideal.cuts_between(changed, 0, steps), measure)
       <= ideal.harm(ideal.cuts_between(song, 0, steps), measure)
   } by {
     amount_is_harm(after, ideal.cuts_between(changed, 0, steps), measure)
+
+    // And the same for the song as it is.
     amount_is_harm(before, ideal.cuts_between(song, 0, steps), measure)
   }
 }

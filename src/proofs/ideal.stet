@@ -37,6 +37,8 @@ proof fn plays_alike(song: Song, step: Int, cycle: Int, tone: Tone) {
   prove every rival: Tone { now.has(rival) == later.has(rival) } by {
     // Both steps hold the same notes, and start the same ones.
     who_asks(song, step, rival)
+
+    // The same rule says who asks a cycle later.
     who_asks(song, step + cycle, rival)
   }
 
