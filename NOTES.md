@@ -34,7 +34,8 @@ None.
   voices from 1 to 64 and the tempo from 20 to 300. Loops have no limit on their number or length.
 - A set's length is typed as digits, with commas only between thousands, or as a time. So `4,5` and
   `+5` are refused. The first part of a time is any number of digits, as in `90:00`.
-- A set's time is shown like any other span's, so one bar at 120 bpm is "2 s".
+- A set's time is shown like any other span's, so one bar at 120 bpm is "2 s". Until its check is
+  done, the list of cuts counts them "in the checked span".
 - A note that's cut in the set loses all of its remaining steps, even those past the set's end.
 - In the line-ups, a time that's past the set's last step is "not again in the set".
 - The damage "in each cycle" is that of a cycle once the music repeats. The checked span starts in
@@ -47,8 +48,8 @@ None.
   the end of the set, or with no set, of a cycle. A cut, with all its lost steps, counts on the step
   where it happens. A change that's worse is treated as one that doesn't help, so another shift or
   length may take its place.
-- With a set, every shift of each loop is tried, up to half its rows each way. Of a loop's equally
-  good shifts, the smallest wins, and "later" beats "earlier".
+- With a set, a loop's shifts are tried up to half its rows each way. Of a loop's equally good
+  shifts, the smallest wins, and "later" beats "earlier".
 - With no set and a cycle that's too long, shifts are still suggested, and are judged on the checked
   span. One may look better just by moving a clash beyond it.
 - With no set, shifts that would only move the whole piece to another time aren't suggested. So a
