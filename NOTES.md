@@ -1,7 +1,10 @@
 # Notes
 
 ## Open questions about the spec
-None.
+- Should Enter take ticked suggestions that make things worse together? The ticket says that it takes
+  the ticked ones, but rule 5 says that taking a suggestion never does harm. In the sample with a set
+  of 1,350 bars, "Shift Lead 2 steps earlier" and "Shift Stab 6 steps earlier" each cut 4 notes in
+  place of 6, and together they cut 7. For now rule 5 wins, and Enter refuses them.
 
 ## Rules that must always hold
 1. No more notes sound at once than the synthesizer has voices.
@@ -12,7 +15,8 @@ None.
    I'm told the span.
 5. With a set, taking a suggestion never makes the set worse. With none, it never makes any number
    of whole cycles from the start worse, and doesn't harm the repeating cycle, or the checked span
-   if the cycle is too long. Either way, taking it gives the numbers that it promised.
+   if the cycle is too long. The same goes for several that are taken together. Taking one alone
+   gives the numbers that it promised.
 6. The note list for rehearsal says what the synthesizer would really play, and when. If it
    can't be saved, I'm told.
 7. My table isn't lost: not by quitting or a signal, not by a failed save, and not to another copy
@@ -21,6 +25,8 @@ None.
    never replaced.
 9. With a set, every figure, mark and note list is about just what we'd hear in it. Nothing that
    would start after its end is counted, is listed or cuts a note.
+10. If any suggestions are ticked, Enter makes no change that I didn't tick.
+11. One `u` brings back exactly the table that I had before Enter.
 
 ## Other rules that a player would notice
 - A column is one loop, whose rows each hold a pitch, a length and a priority together.
@@ -48,6 +54,11 @@ None.
   the end of the set, or with no set, of a cycle. A cut, with all its lost steps, counts on the step
   where it happens. A change that's worse is treated as one that doesn't help, so another shift or
   length may take its place.
+- If the ticked suggestions together would be worse than the table as it is, Enter takes none of
+  them and says so, and the ticks stay. They're taken if they're merely no better, or do less good
+  than one of them alone. Keys wait while that's checked.
+- Taking one suggestion puts the cursor on its loop or note. Taking several leaves it where it is.
+- A key or an answer that leaves the table as it was, such as a refused edit, leaves the ticks too.
 - With a set, a loop's shifts are tried up to half its rows each way. Of a loop's equally good
   shifts, the smallest wins, and "later" beats "earlier".
 - With no set and a cycle that's too long, shifts are still suggested, and are judged on the checked
