@@ -38,6 +38,20 @@ pub fn Change.applied_to(self, song: Song) -> Song {
   }
 }
 
+// Each change names a row of the song as it is now, so notes are shortened before any loop moves.
+pub fn all_applied(changes: [Change], song: Song) -> Song {
+  var after = copy song
+  for change in changes {
+    if change is :shorten(..) { after = change.applied_to(after) }
+  }
+
+  for change in changes {
+    if change is :shift(..) { after = change.applied_to(after) }
+  }
+
+  after
+}
+
 // Returns after how many steps the loop asks for the same voices again. That's less than its size
 // if it's empty or repeats itself, whatever the pitches are.
 fn rhythm_period(pattern: Loop) -> Int {

@@ -1,3 +1,4 @@
+import random
 import ./advice_view
 import ./helpers { loop_of, song_of, surveyed, with_loop_added, with_set }
 import ./model { Drawn, DrawnSet }
@@ -346,4 +347,45 @@ test "a short set of a very long loop is searched in slices, so that keys don't 
   var search = Search.new(surveyed(with_set(song_of(1, loops), 1)))
   search.advance(1_000_000)
   expect 0 < search.tried < 10
+}
+
+test "a shortened note moves with its loop, whichever change comes first" {
+  song = song_of(1, [loop_of("A", 6, [(0, 7, 2), (1, 5, 1)])])
+  (shift, shorten) = (Change.shift(0, -1), Change.shorten(0, 0, 4))
+  expect all_applied(each([shift, shorten], [shorten, shift]), song)
+    == song_of(1, [loop_of("A", 6, [(5, 4, 2), (0, 5, 1)])])
+}
+
+// Returns two to five of the song's suggestions, if it has so many, in any order.
+fn some_changes(song: Song, seed: u32) -> List<Change> {
+  var rng = random.new(seed), picked = changes(song)
+  rng.shuffle(edit picked)
+  picked.truncate(rng.between(2, 5))
+  picked
+}
+
+// Puts each row where the changes say that it goes, with the length that they give it.
+fn model_applied(picked: [Change], song: Song) -> Song {
+  var after = copy song
+  for column, pattern in song.loops {
+    for row, note in pattern.rows {
+      var to: Int = row, moved = note
+      for change in picked {
+        if change is :shift(at, steps) and at == column { to += steps }
+        if change is :shorten(at, its_row, length) and (at, its_row) == (column, row) {
+          moved = note.map(whole => Note { ..whole, length })
+        }
+      }
+
+      after.loops[column].rows[to.floor_mod(pattern.rows.size)] = moved
+    }
+  }
+
+  after
+}
+
+test "several changes do to each row what the model does" (drawn: Drawn, seed: u32) {
+  song = Song { ..drawn.song(), set_bars: each(none, 3) }
+  picked = some_changes(song, seed)
+  expect all_applied(picked, song) == model_applied(picked, song)
 }
