@@ -208,6 +208,15 @@ pub fn Search.find(self, target: Target) -> Size? {
   @found.find_where(suggestion => suggestion.change.target() == target)
 }
 
+// Returns the song with all of these changes, or none if that's worse than the song as it is.
+// Changes that each help can do harm together, so this takes a whole survey.
+pub fn Search.combined(self, changes: [Change]) -> Song? {
+  var trial = Survey.new(all_applied(changes, @song), @limit)
+  while not trial.is_finished() { _ = trial.advance(Int.max_value()) }
+  if not trial.performance().is_within(@performance) { return none }
+  trial.song
+}
+
 // The shortest note nearly always cuts least, but it's seldom the music that was meant. So a note
 // only loses more than half if nothing gentler has helped.
 fn Search.is_too_harsh(self, change: Change) -> Bool {

@@ -357,8 +357,8 @@ test "a shortened note moves with its loop, whichever change comes first" {
 }
 
 // Returns two to five of the song's suggestions, if it has so many, in any order.
-fn some_changes(song: Song, seed: u32) -> List<Change> {
-  var rng = random.new(seed), picked = changes(song)
+fn some_changes(song: Song, seed: u32, limit: Limit = survey.default_limit) -> List<Change> {
+  var rng = random.new(seed), picked = suggestions(song, limit: limit).map(found => found.change)
   rng.shuffle(edit picked)
   picked.truncate(rng.between(2, 5))
   picked
@@ -388,4 +388,66 @@ test "several changes do to each row what the model does" (drawn: Drawn, seed: u
   song = Song { ..drawn.song(), set_bars: each(none, 3) }
   picked = some_changes(song, seed)
   expect all_applied(picked, song) == model_applied(picked, song)
+}
+
+fn is_refused(picked: [Change], song: Song, limit: Limit = survey.default_limit) -> Bool {
+  after = Search.new(surveyed(song, limit)).combined(picked) else return true
+  expect after == model_applied(picked, song)
+  false
+}
+
+test "two suggestions that together lose more steps are refused" {
+  song = song_of(1, [loop_of("A", 8, [(1, 6, 3)]), loop_of("B", 8, [(0, 2, 2)])])
+  picked: List<Change> = [:shift(0, 1), :shift(1, -1)]
+  expect picked.all(change => changes(song).has(change))
+  expect figures(song) == (1, 1) and figures(all_applied(picked, song)) == (1, 2)
+  expect is_refused(picked, song)
+}
+
+test "so are two that together only harm the opening" {
+  // B's note is dropped in every cycle but the first. After both shifts, it is in the first too.
+  song = song_of(1, [loop_of("A", 8, [(7, 3, 3)]), loop_of("B", 8, [(0, 1, 2)])])
+  picked: List<Change> = [:shift(0, 2), :shift(1, 2)]
+  expect picked.all(change => changes(song).has(change))
+  expect figures(all_applied(picked, song)) == figures(song) and is_refused(picked, song)
+}
+
+test "two that together are no better and no worse aren't refused" {
+  song = song_of(1, [loop_of("A", 17, [(0, 1, 2)]), loop_of("B", 19, [(0, 1, 1)])])
+  set = with_set(song, 4)
+  expect figures(all_applied(changes(set), set)) == figures(set)
+  expect changes(set).size == 2 and not is_refused(changes(set), set)
+}
+
+test "in a set, suggestions are refused together just if the model finds them worse" (
+  drawn: DrawnSet,
+  seed: u32,
+) {
+  song = drawn.song()
+  picked = some_changes(song, seed)
+  expect is_refused(picked, song) == is_worse(set_cuts(model_applied(picked, song)), set_cuts(song))
+}
+
+test "with no set, they're refused just if the model is ever behind, or worse once it repeats" (
+  drawn: Drawn,
+  seed: u32,
+) {
+  song = drawn.song()
+  picked = some_changes(song, seed)
+  after = model_applied(picked, song)
+  expect is_refused(picked, song)
+    == (is_ever_behind(running_totals(after), running_totals(song))
+      or is_worse(distant_cuts(after), distant_cuts(song)))
+}
+
+test "if the cycle is too long, they're refused just if the model finds the span worse" (
+  drawn: Drawn,
+  seed: u32,
+  steps: u8,
+) {
+  song = with_loop_added(drawn.song(), loop_of("long", 101, [(5, 9, 3)]))
+  limit = Int(steps) * 37 % 100 + 1  // Generated numbers are mostly small.
+  picked = some_changes(song, seed, limit)
+  expect is_refused(picked, song, limit)
+    == is_worse(model_cuts(model_applied(picked, song), 0, limit), model_cuts(song, 0, limit))
 }
