@@ -57,6 +57,9 @@ pub fn draw(edit frame: Frame, state: App) {
     color = styles.of_loop(suggestion.change.target().column)
     style = if first + line == selected { styles.marked(color) } else { color }
     draw_line(edit frame, header_height + line, text, style, suggestion.after)
+    if state.ticked.has(suggestion.change.target()) {
+      frame.put(0, header_height + line, "✓", styles.good)
+    }
   }
 
   if first + room < search.found.size {

@@ -1,6 +1,7 @@
 import ./helpers { loop_of, song_of, with_set }
 import ./model { Drawn }
-import ./screens { Screen, down, escape }
+import ./sample
+import ./screens { Screen, down, escape, right, up }
 
 // Returns the notes cut and the steps lost, from the line that has this text.
 fn figures_of(screen_text: Str, text: Str) -> Text {
@@ -105,4 +106,96 @@ test "whichever suggestion is taken, the check then gives its figures" (drawn: D
   _ = screen.press("\r{escape}")
   _ = screen.settle()
   expect screen.state.survey.damage == promised
+}
+
+// Returns a screen with the song's whole list of suggestions open.
+fn advised(song: Song) -> Screen {
+  var screen = Screen(song)
+  _ = screen.press("s")
+  _ = screen.settle()
+  screen
+}
+
+// Moves the selection to the line with these words.
+fn Screen.select(edit self, words: Str) {
+  search = @state.search else panic("the list is open")
+  at = search.found.find_where(found => change_text(found.change, @state.editor.song) == words)
+  _ = @press(up.repeat(search.found.size) + down.repeat(at else panic("{words} isn't listed")))
+}
+
+fn Screen.tick(edit self, lines: [Str]) {
+  for words in lines {
+    @select(words)
+    expect @press("x").contains("✓{words}")
+  }
+}
+
+const lead_7 = "Shorten Lead row 7 E4, 4 → 2"
+const lead_16 = "Shorten Lead row 16 G4, 3 → 1"
+
+test "x ticks the selected line or unticks it, and the list is otherwise as it was" {
+  var screen = advised(sample.loops())
+  screen.select(lead_7)
+  before = screen.press("")
+  expect before.contains("x tick") and not before.contains("✓")
+  ticked = screen.press("x")
+  expect ticked.count("✓") == 1 and ticked.contains("✓{lead_7}")
+  expect ticked.replace("✓", " ").cut_text("↑↓").0 == before.cut_text("↑↓").0
+  expect screen.press("x") == before and not screen.state.editor.has_history()
+}
+
+test "a tick stays through whatever leaves the table as it is and the list open" {
+  var screen = advised(sample.loops())
+  screen.tick([lead_7])
+  for keys in ["l", "n", down, right, "\t", "j3\r", " ", "u", "m0\r", "rx{escape}", "?x{escape}"] {
+    text = screen.press(keys)
+    expect text.count("✓") == 1 and text.contains("✓{lead_7}")
+  }
+}
+
+test "closing the list or changing the table clears the ticks" {
+  var screen = advised(sample.loops())
+  screen.tick([lead_7, lead_16])
+  _ = screen.press(each("{escape}s", "ss", "is", "T", "Tu", "rnew\r", "m1350\r"))
+  text = screen.settle()
+  expect text.contains("row 7 E4, 4 → 2") and not text.contains("✓")
+}
+
+test "x is refused until the list is complete" {
+  var screen = Screen(sample.loops())
+  _ = screen.press("s")
+  var has_seen_lines = false
+  while screen.state.has_work() {
+    has_seen_lines = has_seen_lines or screen.state.suggestion_index() is not none
+    expect screen.press("x").contains("wait until the list is complete")
+    expect screen.state.ticked.is_empty()
+    screen.state.work()
+  }
+
+  expect has_seen_lines and screen.press("x").contains("✓Shift Bass 3 steps later")
+}
+
+test "x is refused while the list waits for the check" {
+  var screen = Screen(song_of(1, [loop_of("a", 1009, [(0, 2, 1)]), loop_of("b", 1013, [])]))
+  text = screen.press("sx")
+  expect text.contains("waiting for the check") and text.contains("wait until the list is complete")
+}
+
+test "x does nothing if the list is closed or empty" {
+  var closed = advised(sample.loops())
+  before = closed.press(escape)
+  expect closed.press("x") == before and not closed.press("s").contains("✓")
+
+  twin = loop_of("a", 1, [(0, 1, 5)])
+  var empty = advised(song_of(each(1, 2), [twin, twin]))
+  shown = empty.press("")
+  expect empty.press("x") == shown
+}
+
+test "a tick scrolls with its line" {
+  var screen = advised(with_set(sample.loops(), 1350))
+  screen.tick(["Shift Bass 3 steps later", "Shorten Arp row 6 E5, 2 → 1"])
+  expect screen.press("").count("✓") == 1
+  text = screen.press(up.repeat(9))
+  expect text.count("✓") == 1 and text.contains("✓Shift Bass 3 steps later")
 }

@@ -35,6 +35,7 @@ pub data App {
   search: Search? = none,  // This begins once the survey is finished and advice has been asked for.
   // The list is sorted again as it grows, so this isn't a position. None means the best.
   chosen: Target? = none,
+  ticked: Set<Target> = Set(),  // These last until the table changes or the list is closed.
   // The note lists that have been asked for. They're saved once the survey is finished.
   wanted_lists: List<Extent> = [],
   is_showing_keys: Bool = false,
@@ -73,6 +74,7 @@ pub fn App.change(edit self, action: fn(edit Editor) fails Refusal) {
   if @editor.song != @survey.song {
     @survey = Survey.new(@editor.song)
     (@search, @chosen) = (none, none)
+    @ticked.clear()
     @work()
   }
 }
@@ -141,6 +143,11 @@ pub fn App.open_advice(edit self) {
   @work()
 }
 
+pub fn App.close_advice(edit self) {
+  @is_advising = false
+  @ticked.clear()
+}
+
 // Returns the position of the selected suggestion, or none if there aren't any.
 pub fn App.suggestion_index(self) -> Size? {
   search = try @search
@@ -153,6 +160,18 @@ pub fn App.move_suggestion(edit self, lines: Int) {
   target = search.found[(at + lines).clamp(0, search.found.size - 1)].change.target()
   @chosen = target
   @editor.select(target.column, target.row else @editor.cursor.row)
+}
+
+// Until the list is complete, a better change may still take the place of the one on a line.
+pub fn App.toggle_tick(edit self) {
+  if not (@search is some(search) and search.is_finished()) {
+    @notice = :problem("Still looking. Please wait until the list is complete, and then tick.")
+    return
+  }
+
+  (some(search), some(at)) = (@search, @suggestion_index()) else return
+  target = search.found[at].change.target()
+  if @ticked.has(target) { _ = @ticked.swap_remove(target) } else { @ticked.add(target) }
 }
 
 pub fn App.take_suggestion(edit self) {

@@ -22,6 +22,7 @@ const key_list: List<(Text, Text)> = [
   ("Space", "play, in silence, or stop"),
   ("i", "show the voices, the cuts, the line-ups or only the table"),
   ("s", "suggest shifts and shorter notes"),
+  ("x", "tick or untick a suggestion. Enter takes the ticked ones"),
   ("w W", "save a note list of the checked span, or of 16 bars here"),
   ("q", "quit. The table is saved as you go"),
 ]

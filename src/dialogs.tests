@@ -31,6 +31,14 @@ test "m is among the keys, which all still fit on the screen" {
   expect text.contains("arrows, Tab") and text.contains("Priority 9 is the last to give way.")
 }
 
+test "x is among the keys, and their whole box fits on 80 by 24" {
+  var screen = Screen(sample.loops())
+  text = screen.press("?")
+  expect text.contains("x               tick or untick a suggestion. Enter takes the ticked ones")
+  expect text.contains("arrows, Tab") and text.contains("Priority 9 is the last to give way.")
+  expect text.contains("╮") and text.contains("╯")
+}
+
 test "the set's length is typed as bars or as a time" {
   (answer, checked) = each(
     ("1350", "1,350 bars (45:00)"),

@@ -77,8 +77,9 @@ fn press_in_advice(edit state: App, key: Key, mods: Mods) {
   match key {
     :up => state.move_suggestion(-1)
     :down => state.move_suggestion(1)
+    :char('x') => state.toggle_tick()
     :enter => state.take_suggestion()
-    :escape | :char('s' | 'i') => state.is_advising = false
+    :escape | :char('s' | 'i') => state.close_advice()
     else => press(edit state, key, mods)
   }
 }

@@ -63,7 +63,7 @@ type Width = Int where 1 <= it <= 100
 type Height = Int where 1 <= it <= 30
 
 const special_keys = ["\x1b[A", "\x1b[B", "\x1b[C", "\x1b[D", "\x1b[H", "\x1b[F", "\x1b[5~", "\x1b"]
-const letters = "\t\r abg0159+-.[]<>NXvVtTuUnphlHLjmris?wW"
+const letters = "\t\r abg0159+-.[]<>NXvVtTuUnphlHLjmrisx?wW"
 
 test "no keys crash it on a screen of any size" (
   drawn: Drawn,
