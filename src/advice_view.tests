@@ -1,7 +1,9 @@
+import random
 import ./helpers { loop_of, song_of, with_set }
 import ./model { Drawn }
 import ./sample
 import ./screens { Screen, down, escape, right, up }
+import ./song { Note }
 
 // Returns the notes cut and the steps lost, from the line that has this text.
 fn figures_of(screen_text: Str, text: Str) -> Text {
@@ -198,4 +200,132 @@ test "a tick scrolls with its line" {
   expect screen.press("").count("✓") == 1
   text = screen.press(up.repeat(9))
   expect text.count("✓") == 1 and text.contains("✓Shift Bass 3 steps later")
+}
+
+// Lets the check finish, and returns the notes cut and the steps lost.
+fn Screen.damage(edit self) -> (Int, Int) {
+  _ = @settle()
+  (@state.survey.damage.cuts(), @state.survey.damage.lost_steps)
+}
+
+test "Enter takes the ticked ones and not the selected one, as one edit" {
+  var screen = advised(sample.loops())
+  screen.tick([lead_7, lead_16])
+  screen.select("Shift Bass 3 steps later")
+  expect screen.press("").contains("Enter take the ticked ones")
+  cursor = screen.state.editor.cursor
+  _ = screen.press("\r")
+  text = screen.settle()
+  expect text.contains("Took 2 suggestions. Press u to undo them.")
+  expect text.contains("No note is ever cut.") and screen.state.editor.cursor == cursor
+
+  var shortened = sample.loops()
+  shortened.loops[3].rows[6] = Note { pitch: 64, length: 2, priority: 7 }
+  shortened.loops[3].rows[15] = Note { pitch: 67, length: 1, priority: 7 }
+  expect screen.state.editor.song == shortened
+
+  _ = screen.press("u")
+  expect screen.state.editor.song == sample.loops() and screen.damage() == (16, 16)
+  expect not screen.press("").contains("✓")
+  _ = screen.press("U")
+  expect screen.state.editor.song == shortened
+}
+
+test "a shift and a shorter note are taken together in a set, which keeps its length" {
+  var screen = advised(with_set(sample.loops(), 1350))
+  screen.tick([lead_7, "Shift Arp 1 step earlier"])
+  _ = screen.press("\r")
+  expect screen.damage() == (1, 1) and screen.state.editor.song.set_bars == 1350
+  expect figures_of(screen.settle(), "As it is now") == "1 1"
+}
+
+test "one that's ticked alone is taken as if it were selected" {
+  var screen = advised(sample.loops())
+  screen.tick(["Shorten Arp row 6 E5, 2 → 1"])
+  screen.select("Shift Bass 3 steps later")
+  expect screen.press("\r").contains("Done. Press u to undo it.") and screen.damage() == (12, 12)
+  expect screen.state.editor.song.loops[0] == sample.loops().loops[0]
+  expect (screen.state.editor.cursor.column, screen.state.editor.cursor.row) == (2, 5)
+}
+
+test "once the tick is taken off, Enter takes the selected line again" {
+  var screen = advised(sample.loops())
+  screen.tick([lead_7])
+  expect screen.press("ln").contains("✓{lead_7}") and not screen.press("x").contains("✓")
+  screen.select("Shift Bass 3 steps later")
+  expect screen.press("\r").contains("Done. Press u to undo it.")
+  expect screen.state.editor.song == Change.shift(0, 3).applied_to(sample.loops())
+}
+
+test "a ticked note is shortened and moves with its loop, in whichever order they were ticked" {
+  other = loop_of("B", 8, [(0, 4, 1)])
+  var screen = advised(with_set(song_of(1, [loop_of("A", 6, [(0, 7, 2)]), other]), 3))
+  (shorten, shift) = ("Shorten A row 1 C4, 7 → 4", "Shift A 1 step earlier")
+  expect screen.damage() == (13, 31)
+  screen.tick(each([shorten, shift], [shift, shorten]))
+  text = screen.press("")
+  expect figures_of(text, shorten) == "6 20" and figures_of(text, shift) == "12 27"
+  _ = screen.press("\r")
+  expect screen.state.editor.song == with_set(song_of(1, [loop_of("A", 6, [(5, 4, 2)]), other]), 3)
+  expect screen.damage() == (5, 18)
+}
+
+test "three are taken, and x and Enter then do nothing to the empty list" {
+  long = loop_of("A", 16, [(0, 3, 1), (4, 3, 1), (8, 3, 1)])
+  var screen = advised(song_of(1, [long, loop_of("B", 16, [(2, 1, 2), (6, 1, 2), (10, 1, 2)])]))
+  expect screen.damage() == (3, 3)
+  for row in [1, 5, 9] { screen.tick(["Shorten A row {row} C4, 3 → 2"]) }
+  text = screen.press("\r")
+  expect text.contains("Took 3 suggestions. Press u to undo them.")
+  expect text.contains("No note is ever cut.") and text.contains("There's nothing to mend.")
+
+  song = screen.state.editor.song
+  expect not screen.press("x\r").contains("✓") and screen.state.notice is none
+  expect screen.state.editor.song == song
+}
+
+test "ticked ones that are worse together are refused, and stay ticked to choose among" {
+  song = with_set(sample.loops(), 1350)
+  var screen = advised(song)
+  screen.tick(["Shift Lead 2 steps earlier", "Shift Stab 6 steps earlier"])
+  text = screen.press("\r")
+  expect text.contains("Together they'd make things worse, so none was taken. Untick some with x.")
+  expect text.count("✓") == 2 and screen.damage() == (6, 6)
+  expect screen.state.editor.song == song and not screen.state.editor.has_history()
+  expect screen.press("x\r").contains("Done.") and screen.damage() == (4, 4)
+  expect screen.state.editor.song == Change.shift(3, -2).applied_to(song)
+}
+
+test "whatever is ticked, Enter takes just that or says why not, and one u undoes it" (
+  drawn: Drawn,
+  seed: u32,
+) {
+  // The edit before it shows whether u goes back too far.
+  var screen = advised(Song { ..drawn.song(), set_bars: each(none, 3) })
+  _ = screen.press("rnew\r")
+  _ = screen.settle()
+  (song, before) = (screen.state.editor.song, screen.state.survey.damage)
+  search = screen.state.search else panic("it has settled")
+  var rng = random.new(seed), picked = List<Change>()
+  for found in search.found.first_items(6) {
+    if rng.chance(0.5) {
+      picked.push(found.change)
+      _ = screen.press("x")
+    }
+
+    _ = screen.press(down)
+  }
+
+  if picked.is_empty() { return }
+  if screen.press("\r").contains("none was taken") {
+    expect picked.size > 1 and search.combined(picked) is none
+  } else {
+    expect screen.state.editor.song == advice.all_applied(picked, song)
+    _ = screen.press(escape)
+    _ = screen.settle()
+    expect screen.state.survey.damage.is_within(before)
+    _ = screen.press("u")
+  }
+
+  expect screen.state.editor.song == song
 }

@@ -1,7 +1,7 @@
 // The state of the interface, and what the player can do to it. It knows nothing of the screen or
 // the disk.
 import unicode
-import ./advice { Search, Target }
+import ./advice { Change, Search, Target }
 import ./editor { Editor, Refusal }
 import ./note_list { Extent }
 import ./replay
@@ -174,9 +174,22 @@ pub fn App.toggle_tick(edit self) {
   if @ticked.has(target) { _ = @ticked.swap_remove(target) } else { @ticked.add(target) }
 }
 
-pub fn App.take_suggestion(edit self) {
+// Takes the ticked suggestions, or the selected one if none is ticked.
+pub fn App.take_suggestions(edit self) {
   (some(search), some(at)) = (@search, @suggestion_index()) else return
-  change = search.found[at].change
+  if @ticked.is_empty() { return @take_one(search.found[at].change) }
+  changes = search.found.map(found => found.change).filter(change => @ticked.has(change.target()))
+  if changes is [change] { return @take_one(change) }
+  after = search.combined(changes) else {
+    @notice = :problem("Together they'd make things worse, so none was taken. Untick some with x.")
+    return
+  }
+
+  @change((edit editing) => editing.replace_song(after))
+  @notice = :news("Took {changes.size} suggestions. Press u to undo them.")
+}
+
+fn App.take_one(edit self, change: Change) {
   @change((edit editing) => {
     editing.select(change.target().column, change.target().row else editing.cursor.row)
     editing.replace_song(change.applied_to(editing.song))

@@ -78,7 +78,7 @@ fn press_in_advice(edit state: App, key: Key, mods: Mods) {
     :up => state.move_suggestion(-1)
     :down => state.move_suggestion(1)
     :char('x') => state.toggle_tick()
-    :enter => state.take_suggestion()
+    :enter => state.take_suggestions()
     :escape | :char('s' | 'i') => state.close_advice()
     else => press(edit state, key, mods)
   }

@@ -8,7 +8,8 @@ import tasks
 import unix { FakeTerminal }
 import extra/tui
 import ./helpers { loop_of, song_of, with_loop_added, with_set }
-import ./screens { Screen }
+import ./screens { Screen, down }
+import ./song { Note }
 
 with Env = FakeEnv { vars: Map(), arguments: ["set", "--blank"] },
   Fs, Disk, FileInfo, FileControl = FakeDisk.new(),
@@ -43,6 +44,28 @@ test "the set is saved in bars, and the next run lists just its notes" {
   Stdin.after(1s, "wq")
   expect main() == 0 and Stdout.out.contains("1,497 bars (44:41)")
   expect io.read_text("set/notes.csv").lines().size == 1 + 1497
+}
+
+test "suggestions that are taken together are saved, and ticks aren't" {
+  run_as_written()
+  io.make_folders("set")
+  song = with_set(sample.loops(), 1350)
+  save_table(song)
+
+  // The fourth line shortens a note of the Lead, and the sixth shifts the Arp.
+  ticking = "{down.repeat(3)}x{down.repeat(2)}x"
+  for keys in ["{ticking}q", "{ticking}\rq"] {
+    expect load_table() == song
+    Stdin.after(1s, "s")
+    Stdin.after(5s, keys)
+    expect main() == 0
+  }
+
+  var taken = song.with_loop(2, song.loops[2].shifted(-1))
+  taken.loops[3].rows[6] = Note { pitch: 64, length: 2, priority: 7 }
+  expect load_table() == taken
+  Stdin.after(1s, "q")
+  expect main() == 0 and Stdout.out.contains("1 note is cut in the set, losing 1 step.")
 }
 
 test "Ctrl-C isn't a success, but it saves" {

@@ -84,6 +84,10 @@ fn status_line(state: App) {
 }
 
 fn hint(state: App) -> Str {
+  if not state.ticked.is_empty() {
+    return "↑↓ choose  x tick or untick  Enter take the ticked ones  u undo  Esc close"
+  }
+
   if state.is_advising { return "↑↓ choose  x tick  Enter take it  u undo  Esc close" }
   "a-g note  0-9 value  n next cut  s suggest  w note list  i pane  ? keys  q quit"
 }
