@@ -40,16 +40,46 @@ pub fn Change.applied_to(self, song: Song) -> Song {
 
 // Each change names a row of the song as it is now, so notes are shortened before any loop moves.
 pub fn all_applied(changes: [Change], song: Song) -> Song {
+  claim result.cycle() == song.cycle()
+  claim differs_only_by(changes, result, song)
+
   var after = copy song
   for change in changes {
+    invariant after.cycle() == song.cycle() and differs_only_by(changes, after, song)
+
     if change is :shorten(..) { after = change.applied_to(after) }
   }
 
   for change in changes {
+    invariant after.cycle() == song.cycle() and differs_only_by(changes, after, song)
+
     if change is :shift(..) { after = change.applied_to(after) }
   }
 
   after
+}
+
+spec fn is_aimed_at(changes: [Change], column: Int, row: Int?) -> Bool {
+  any change in changes {
+    match change {
+      :shift(shifted, _) => shifted == column and row is none
+      :shorten(its_column, its_row, _) => its_column == column and row == its_row
+    }
+  }
+}
+
+// The songs are the same, except in the rows of loops that these changes shift, and in the notes
+// that they shorten.
+spec fn differs_only_by(changes: [Change], after: Song, song: Song) -> Bool {
+  (after.tempo, after.voices, after.set_bars) == (song.tempo, song.voices, song.set_bars)
+    and after.loops.size == song.loops.size
+    and every column, pattern in song.loops {
+      after.loops[column].name == pattern.name
+        and after.loops[column].rows.size == pattern.rows.size
+        and (is_aimed_at(changes, column, none) or every row, note in pattern.rows {
+          is_aimed_at(changes, column, row) or after.loops[column].rows[row] == note
+        })
+    }
 }
 
 // Returns after how many steps the loop asks for the same voices again. That's less than its size
@@ -150,6 +180,7 @@ pub type Search {
   // If the whole cycle is checked, it's no worse over any number of cycles from the start, either.
   claim every suggestion in @found { spares_opening(suggestion.change, @song, @limit) }
   claim if checked_cycle(@song, @limit) is some(cycle) { @performance.describes(@song, cycle) }
+  claim @performance.later == @before
 
   // Both are the true figures: of the song as it is, and of the song with that change made.
   claim is_damage_of(@before, @song, @limit)
@@ -171,6 +202,18 @@ spec fn is_true_of(suggestion: Suggestion, song: Song, limit: Int) -> Bool {
 spec fn spares_opening(change: Change, song: Song, limit: Int) -> Bool {
   if checked_cycle(song, limit) is some(cycle) {
     changed(change, song) is some(after) and ideal.is_never_behind(after, song, cycle)
+  }
+}
+
+// `after` is no worse over the set, or with none, over any number of whole cycles from the start,
+// or over the checked span if the cycle is too long.
+spec fn does_no_harm(after: Song, song: Song, limit: Int) -> Bool {
+  if song.set_bars is some(bars) {
+    after.set_bars == bars and ideal.is_no_worse_up_to(after, song, bars * 16)
+  } else if checked_cycle(song, limit) is some(cycle) {
+    ideal.is_never_behind(after, song, cycle)
+  } else {
+    ideal.is_no_worse_up_to(after, song, limit)
   }
 }
 
@@ -211,9 +254,25 @@ pub fn Search.find(self, target: Target) -> Size? {
 // Returns the song with all of these changes, or none if that's worse than the song as it is.
 // Changes that each help can do harm together, so this takes a whole survey.
 pub fn Search.combined(self, changes: [Change]) -> Song? {
+  claim if result is some(after) { after == all_applied(changes, @song) }
+  claim if result is some(after) { does_no_harm(after, @song, @limit) }
+
   var trial = Survey.new(all_applied(changes, @song), @limit)
   while not trial.is_finished() { _ = trial.advance(Int.max_value()) }
-  if not trial.performance().is_within(@performance) { return none }
+  performance = trial.performance()
+  if not performance.is_within(@performance) { return none }
+
+  proof figures_are_true(trial)
+  prove does_no_harm(trial.song, @song, @limit) by {
+    if @song.set_bars is some(bars) {
+      damage.figures_show_harm(trial.damage, trial.song, @before, @song, bars * 16)
+    } else if checked_cycle(@song, @limit) is some(cycle) {
+      damage.never_falls_behind(performance, trial.song, @performance, @song, cycle)
+    } else {
+      damage.figures_show_harm(trial.damage, trial.song, @before, @song, @limit)
+    }
+  }
+
   trial.song
 }
 

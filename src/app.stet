@@ -176,6 +176,9 @@ pub fn App.toggle_tick(edit self) {
 
 // Takes the ticked suggestions, or the selected one if none is ticked.
 pub fn App.take_suggestions(edit self) {
+  // However many are taken, one undo brings back the table.
+  claim @editor.song == old @editor.song or @editor.previous_song() == old @editor.song
+
   (some(search), some(at)) = (@search, @suggestion_index()) else return
   if @ticked.is_empty() { return @take_one(search.found[at].change) }
   changes = search.found.map(found => found.change).filter(change => @ticked.has(change.target()))

@@ -64,8 +64,13 @@ pub fn Editor.move_fields(edit self, fields: Int) {
   @show(@song, Cursor { column: at / count, row: @cursor.row, field: Field.all[at % count] })
 }
 
+// Returns the song that one undo would bring back.
+pub spec fn Editor.previous_song(self) -> Song? { (try @past.last()).song }
+
 // Every edit comes through here, so that it can be undone.
 pub fn Editor.replace_song(edit self, take song: Song) {
+  claim @song == old @song or @previous_song() == old @song
+
   if song != @song {
     @past.push(Frozen.of(Version { song: @song, cursor: @cursor }))
     @future.clear()
@@ -77,6 +82,8 @@ pub fn Editor.replace_song(edit self, take song: Song) {
 pub fn Editor.has_history(self) -> Bool { not @past.is_empty() or not @future.is_empty() }
 
 pub fn Editor.undo(edit self) {
+  claim if (old self).previous_song() is some(previous) { succeeds and @song == previous }
+
   earlier = @past.pop() else fail Refusal.nothing_to_undo
   @future.push(Frozen.of(Version { song: @song, cursor: @cursor }))
   @show(earlier.song, earlier.cursor)
