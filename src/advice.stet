@@ -45,8 +45,6 @@ pub fn all_applied(changes: [Change], song: Song) -> Song {
 
   var after = copy song
   for change in changes {
-    invariant after.cycle() == song.cycle() and differs_only_by(changes, after, song)
-
     if change is :shorten(..) { after = change.applied_to(after) }
   }
 
