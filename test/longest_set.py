@@ -2,6 +2,7 @@
 """Gives the built program, PROGRAM, the longest set, and checks its figures and its note list.
 
 B cuts A's note at the start of every bar but the first, so only A's last note is heard whole.
+At the end, a shift and a shorter note are ticked and taken together.
 """
 import csv
 import json
@@ -28,6 +29,12 @@ def expected_notes():
             yield ("A", start + 1500, start + 2500, "whole")
 
 
+def is_list_complete(terminal):
+    os.write(terminal, b"\x0c")  # Ctrl-L draws the whole screen again.
+    screen = read_for(terminal, 0.3)
+    return b"Suggestions, with" in screen and b"Shorten A" in screen and b"(tried" not in screen
+
+
 pid, terminal = open_piece("set", {"voices": 1, "loops": [loop("A", 12, 8, 1), loop("B", 0, 1, 2)]})
 try:
     wait_for(terminal, "in each cycle")
@@ -38,6 +45,10 @@ try:
     wait_for(terminal, "Saved 125,000 notes")
     os.write(terminal, b"s")
     wait_for(terminal, "Shorten A row 13 C4, 8 → 4")
+    assert any(is_list_complete(terminal) for _ in range(200)), "the list never became complete"
+    os.write(terminal, b"x\x1b[B\x1b[Bx\r")
+    wait_for(terminal, "Took 2 suggestions. Press u to undo them.")
+    wait_for(terminal, "No note is cut in the set.")
     os.write(terminal, b"q")
     read_for(terminal, 10)
 finally:
@@ -45,7 +56,9 @@ finally:
     os.waitpid(pid, 0)
 
 with open("set/table.json") as file:
-    assert json.load(file)["set_bars"] == BARS
+    table = json.load(file)
+    assert table["set_bars"] == BARS
+    assert table["loops"] == [loop("A", 8, 4, 1), loop("B", 0, 1, 2)], table["loops"]
 
 with open("set/notes.csv", newline="") as file:
     for row, expected in zip(csv.DictReader(file), expected_notes(), strict=True):
