@@ -52,3 +52,56 @@ These follow the notes or look deliberate, but could hurt. The likeliest come fi
 7. **Two gaps that the owner has accepted are real.** A hand edit that was aimed at the instant of a
    save, up to 3 ms here, was lost in three tries of five. And with too long a cycle, a shift that
    promises no cuts can just move the clash past the span. The screen then says "Later ones may be."
+
+## 2027-01-09, at 41d2f9a
+A second look, where the review above didn't go. One bug, in which a key deletes or changes a note
+unasked. No wrong figure or panic was found. The code is the same, so the findings above still stand.
+
+### What was tried
+All of it was in the built program, on a terminal.
+- 200 generated tables, half with notes of up to 999 steps, against a new model: the figures, the `×`
+  marks, the voices' lanes, the list of cuts, the line-ups, and `n p h l H L j`. All agreed.
+- 237 generated groups of ticks. Enter refused the 75 that were worse together, and took the rest.
+- Alt and function keys, pastes, typing ahead, bytes that aren't UTF-8, and 3,000 edits, all undone.
+- A limit on file size in place of a full disk, for the table and a list, and then lifting it.
+  SIGKILL during a list, and a terminal that stops reading. A real power cut wasn't tried.
+- A piece inside another, a deleted folder, a list that's a link to the table, a byte-order mark,
+  `--blank` on a saved piece, and piping the program into itself.
+- Screens from 0 by 0 to 1,000 by 500, and resizing. Playing kept time at 20, 120, 133 and 300 bpm.
+
+### Bugs
+1. **Alt-Backspace while typing an answer deletes a note from the table.**
+   - Input: in the sample, press `r`, type `Kick drum`, and press Alt-Backspace (the bytes 1b 7f), as
+     one does in a shell to rub out a word. Press `q`.
+   - Right answer: the word goes, as it does with Ctrl-W, or nothing happens. No note changes, since
+     the key was pressed in a name, and README.md gives no key with Alt.
+   - What it did: the question closed, the name was thrown away, and Bass row 1 (A1) became a rest.
+     There was no message, and the 16 cuts became "No note is ever cut." That table was saved. `u`
+     brings the note back, but only until quitting.
+   - Likewise Alt-B (back a word) in `m`'s question changed that A1 to B1. With no question open,
+     Alt-B, Alt-F and Alt-Backspace also overwrite or delete the note under the cursor.
+
+### For the owner to decide
+These follow the notes or look deliberate, but could hurt. The likeliest come first.
+1. **A second length is joined to the first, however much later it's typed.** In the sample, press
+   Right and `4`. Open and close the suggestions, play for 20 seconds, stop, and press `2`. The length
+   is 42. And `1024` isn't refused, but gives 4. Should a pause or any other key end the number?
+2. **Loops whose names begin alike can't be told apart in words.** "Percussion 1" and "Percussion 2"
+   are both "Percussio…" in the cuts and the suggestions, and "Percuss…" in the table. One list had
+   "Shift Percussio… 4 steps earlier" twice. Only the color, or the cursor, says which is which.
+3. **Enter takes whatever is on top while the list still grows,** though `x` has to wait. With the
+   table of point 3 above and a set of 1,350 bars, the top line changed eight times in two seconds.
+   Enter just after "Shift L7 2 steps earlier" gave way shortened a note of another loop, and said
+   only "Done." Should it wait too, or say what it took?
+4. **An old note list looks like a current one.** Press `w`, take a suggestion and quit. notes.csv
+   still has the old music and its cuts, and nothing on the screen or in the file says so.
+5. **A shorter note can lose more than the cut did.** Take one voice and two loops of 16 rows. A has
+   length 16 and priority 1 on row 1, and B has length 1 and priority 2 on row 12. A is heard for 11
+   steps. The best suggestion is "16 → 8", with 0 steps lost, since 11 isn't a length that's tried.
+6. **The note list has no byte-order mark.** It's valid UTF-8, but `stet doc csv.Writer.for_people`
+   says that Excel then garbles a name such as "Bässe". There was no Excel here to try.
+7. **Playing loses the time that a note list takes.** With the table of point 3 above and no set, `w`
+   left the playhead two seconds, a whole bar, behind the clock.
+8. **Small things.** `j` reads `4,5` as bar 45, though `m` refuses it. SIGUSR1, SIGALRM and SIGXCPU
+   end the program without saving the last half second's edit. If table.json is a named pipe, the
+   program waits at the start with no message.
