@@ -584,3 +584,43 @@ test "a signal in the middle of a save keeps a hand edit once, and nothing else"
   expect load_table() == blank_at(121) and Log.lines.size == kept_files().size
   expect kept_files() == if is_changed { [("table-kept-1.json", hand_edit)] } else { [] }
 }
+
+const sample_text = piece.table_text(sample.loops())
+
+// Opens the saved sample, types these keys half a second apart, and returns the screen that's there
+// before `q`.
+fn screen_after(turns: [Str]) -> Text {
+  run_as_written()
+  write_outside("table.json", sample_text)
+  for at, keys in turns { Stdin.after(1s + 500ms * at, keys) }
+  end = 1s + 500ms * turns.size
+  Stdin.after(end + 500ms, screens.escape)
+  Stdin.after(end + 1s, "q")
+  (exit_code, text) = tasks.all(main, () => {
+    _ = tasks.sleep(end)
+    screen_text()
+  })
+
+  expect exit_code == 0
+  text
+}
+
+test "a key with Alt closes nothing, and leaves the table as it was" {
+  (opening, alt_key, still_shown) = each(
+    ("rKick drum", "\x1b\x7f", "New name for this loop"),
+    ("m", "\x1bb", "Length of the set"),
+    ("?", "\x1bd", "shift this loop earlier or later"),
+    ("s", "\x1b\r", "Suggestions"),
+    ("", "\x1bb", "Voices at"),
+    ("", "\x1b\x7f", "Voices at"),
+    ("", "\x1bX", "Voices at"),
+    ("", "\x1b\x03", "Voices at"),
+  )
+
+  expect screen_after([opening, alt_key]).contains(still_shown)
+  expect Fs.files["set/table.json"] == sample_text
+}
+
+test "a key that comes half a second after Esc is a plain one" {
+  expect screen_after([screens.escape, "b"]).contains("B1") and first_saved_pitch() == 35
+}
