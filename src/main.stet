@@ -129,9 +129,8 @@ fn save_lists_when_ready(folder: Path, edit state: State) {
 fn run_on_screen(folder: Path, edit state: State) -> Ending {
   claim (succeeds and result is :signaled) or Signals.exit_with_signal never called
 
-  options = ui.Options { uses_mouse: false, uses_alt: false }
   (ending, received) = terminal.full_screen(time_to_stop, screen => with ScreenIo = screen.io() {
-    ui.run(edit state, options, (edit draft, edit provider) => with ui.View = edit provider {
+    ui.run(edit state, view.options(), (edit draft, edit provider) => with ui.View = edit provider {
       view.show(edit draft.app)
       autosave(folder, edit draft)
       save_lists_when_ready(folder, edit draft)

@@ -23,7 +23,7 @@ pub fn Screen.frame(edit self) -> Frame {
 
 // Types the keys, and returns the text that's then on the screen.
 pub fn Screen.press(edit self, keys: Str) -> Text {
-  @session.send_keys(keys, uses_alt: false)
+  @session.send_keys(keys, uses_alt: view.options().uses_alt)
   @frame().text()
 }
 

@@ -15,6 +15,8 @@ import ./voices_view
 
 const list_height = 10
 
+pub fn options() -> ui.Options { ui.Options { uses_mouse: false, uses_alt: false } }
+
 // This runs again after every key or timer, so the state only changes inside a handler.
 pub fn show(edit state: App) {
   title_line(state.editor.song)

@@ -1,0 +1,48 @@
+import ./helpers { loop_of, song_of }
+import ./screens { Screen, escape }
+
+// Returns every way in which a terminal sends a key with Alt: as Esc and the key, or as a sequence
+// that has the modifiers. Esc twice is left out, since that's read as two presses of Esc.
+fn alt_keys() -> List<Text> {
+  var keys: List<Text> = ["{escape}é", "{escape}{escape}[Z"]
+  for byte in 0..128 {
+    if byte != 0x1b { keys.push("{escape}{Char(u8(byte))}") }
+  }
+
+  for (number, end) in [(1, "A"), (1, "B"), (1, "C"), (1, "D"), (1, "H"), (1, "F"), (3, "~")] {
+    keys.push("{escape}{escape}[{if number == 1 { "" } else { "{number}" }}{end}")
+    for mods in [3, 4, 7, 8] { keys.push("{escape}[{number};{mods}{end}") }
+  }
+
+  keys
+}
+
+// There's an edit to undo and one to redo, and the cursor is on a note that has suggestions.
+fn in_use() -> Screen {
+  var screen = Screen(song_of(1, [loop_of("a", 8, [(0, 4, 2)]), loop_of("b", 8, [(3, 1, 3)])]))
+  _ = screen.press("TTu")
+  screen
+}
+
+test "outside a question, a key with Alt does nothing" {
+  var screen = in_use()
+  text = screen.press(each("", "?", "s", "sx", screens.right))
+  before = copy screen.state
+  for key in alt_keys() {
+    expect (key, screen.press(key)) == (key, text)
+    expect screen.state.editor == before.editor and screen.state.chosen == before.chosen
+    expect not screen.session.has_quit() and not screen.state.is_playing
+  }
+}
+
+test "in a question, a key with Alt changes nothing but the answer" {
+  var asking = in_use()
+  _ = asking.press(each("", "sx") + each("rKick drum", "m12", "j2"))
+  for key in alt_keys() {
+    var screen = copy asking
+    _ = screen.press(key)
+    expect (key, screen.state.question) == (key, asking.state.question)
+    expect screen.state.editor == asking.state.editor and screen.state.ticked == asking.state.ticked
+    expect screen.state.playhead() == 0 and not screen.session.has_quit()
+  }
+}
