@@ -27,6 +27,7 @@
    would start after its end is counted, is listed or cuts a note.
 10. If any suggestions are ticked, Enter makes no change that I didn't tick.
 11. One `u` brings back exactly the table that I had before Enter.
+12. No key with Alt changes my table.
 
 ## Other rules that a player would notice
 - A column is one loop, whose rows each hold a pitch, a length and a priority together.

@@ -31,8 +31,8 @@ test "a suggestion is chosen, taken and undone" {
 
 test "an edit drops the suggestions that were made for the old table" {
   var screen = clash()
-  _ = screen.press("s{down}{escape}X")
-  text = screen.press("s\r")
+  _ = screen.press("s{down}{escape}")
+  text = screen.press("Xs\r")
   expect text.contains("There's nothing to mend.") and not text.contains("Done.")
 }
 
@@ -158,7 +158,10 @@ test "a tick stays through whatever leaves the table as it is and the list open"
 test "closing the list or changing the table clears the ticks" {
   var screen = advised(sample.loops())
   screen.tick([lead_7, lead_16])
-  _ = screen.press(each("{escape}s", "ss", "is", "T", "Tu", "rnew\r", "m1350\r"))
+  for key in each("{escape}s", "ss", "is", "T", "Tu", "rnew\r", "m1350\r").chars {
+    _ = screen.press("{key}")
+  }
+
   text = screen.settle()
   expect text.contains("row 7 E4, 4 → 2") and not text.contains("✓")
 }

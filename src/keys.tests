@@ -35,6 +35,12 @@ test "outside a question, a key with Alt does nothing" {
   }
 }
 
+test "Alt-Backspace rubs out a word of a name" {
+  var screen = in_use()
+  _ = screen.press("rKick drum{escape}\x7f\r")
+  expect screen.state.editor.pattern().name == "Kick"
+}
+
 test "in a question, a key with Alt changes nothing but the answer" {
   var asking = in_use()
   _ = asking.press(each("", "sx") + each("rKick drum", "m12", "j2"))

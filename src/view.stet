@@ -15,7 +15,8 @@ import ./voices_view
 
 const list_height = 10
 
-pub fn options() -> ui.Options { ui.Options { uses_mouse: false, uses_alt: false } }
+// A terminal sends Alt and a key as Esc and that key. Read apart, each would act as a command.
+pub fn options() -> ui.Options { ui.Options { uses_mouse: false, uses_alt: true } }
 
 // This runs again after every key or timer, so the state only changes inside a handler.
 pub fn show(edit state: App) {
