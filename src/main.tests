@@ -348,9 +348,9 @@ const hand_edit = piece.table_text(with_loop_added(sample.blank(), loop_of("Mine
 
 // Runs the program on a saved piece, and returns its exit code. `act` begins once the piece is
 // open. The first of `turns` is typed just after that, and the others follow a second apart.
-fn run_while<E>(turns: [Str], act: concurrent fn() fails E) -> u8 {
+fn run_while<E>(turns: [Str], table: Str = blank_text, act: concurrent fn() fails E) -> u8 {
   run_as_written()
-  write_outside("table.json", blank_text)
+  write_outside("table.json", table)
   for at, keys in turns { Stdin.after(1100ms + 1s * at, keys) }
   (exit_code, _) = tasks.all(main, () => {
     next_turn()
@@ -623,4 +623,44 @@ test "a key with Alt closes nothing, and leaves the table as it was" {
 
 test "a key that comes half a second after Esc is a plain one" {
   expect screen_after([screens.escape, "b"]).contains("B1") and first_saved_pitch() == 35
+}
+
+fn sample_at(tempo: song.Tempo) -> Song { Song { ..sample.loops(), tempo } }
+
+test "q brings back a table.json that I deleted after the last save" {
+  exit_code = run_while(["T", "q"], sample_text, () => {
+    next_turn()
+    expect load_table() == sample_at(121)
+    io.remove("set/table.json")
+  })
+
+  expect exit_code == 0 and load_table() == sample_at(121) and kept_files().is_empty()
+}
+
+test "so does SIGTERM, with no edit" {
+  Signals.after(2s, :term)
+  _ = run_while([], sample_text, () => io.remove("set/table.json"))
+  expect Signals.exit_signal == :term and load_table() == sample.loops() and kept_files().is_empty()
+}
+
+test "if I deleted the whole folder, q prints the table" {
+  exit_code = run_while(["T", "q"], sample_text, () => {
+    next_turn()
+    io.remove_tree("set")
+  })
+
+  expect exit_code == 1 and Stdout.out.contains(piece.table_text(sample_at(121)))
+  expect not io.exists("set")
+}
+
+test "q keeps a table.json that was cut short, and saves the table in its place" {
+  exit_code = run_while(["q"], sample_text, () => write_outside("table.json", `{`))
+  expect exit_code == 0 and load_table() == sample.loops()
+  expect kept_files() == [("table-kept-1.json", `{`)] and logged("table-kept-1.json") == 1
+}
+
+test "q leaves the sample at another tempo where I wrote it" {
+  slower = piece.table_text(sample_at(90))
+  exit_code = run_while(["q"], sample_text, () => write_outside("table.json", slower))
+  expect exit_code == 0 and Fs.files["set/table.json"] == slower and kept_files().is_empty()
 }
