@@ -664,3 +664,70 @@ test "q leaves the sample at another tempo where I wrote it" {
   exit_code = run_while(["q"], sample_text, () => write_outside("table.json", slower))
   expect exit_code == 0 and Fs.files["set/table.json"] == slower and kept_files().is_empty()
 }
+
+// What may become of table.json, and whether a save can then replace it.
+table Mishap           | can_be_replaced: Bool {
+  deleted              | true
+  cut_short            | true
+  emptied              | true
+  not_utf8             | true
+  out_of_range         | true
+  unknown_field        | true
+  link_to_nothing      | true
+  unreadable           | false
+  folder               | false
+  pipe                 | false
+  deleted_on_full_disk | false
+  folder_deleted       | false
+}
+
+// Returns the bytes that are then in table.json, if any can be read.
+fn Mishap.happen(self) -> List<u8>? {
+  io.remove("set/table.json")
+  match self {
+    :deleted => {}
+    :cut_short => write_outside("table.json", blank_text[..blank_text.size - 1])
+    :emptied => write_outside("table.json", "")
+    :not_utf8 => Fs.write_file("set/table.json", [0xff])
+    :out_of_range => write_outside("table.json", blank_text.replace("120", "301"))
+    :unknown_field => write_outside("table.json", blank_text.replace("tempo", "swing"))
+    :link_to_nothing => file_details.make_symlink("live.json", "set/table.json")
+    :unreadable => {
+      write_outside("table.json", hand_edit)
+      Fs.denied = ["set/table.json"]
+    }
+    :folder => io.make_folders("set/table.json")
+    :pipe => file_details.make_pipe("set/table.json", 0o644)
+    :deleted_on_full_disk => Fs.free_bytes = 0
+    :folder_deleted => io.remove_tree("set")
+  }
+
+  if self is :pipe { return none }
+  io.read("set/table.json") catch _ { none }
+}
+
+test "whatever became of table.json, and however I quit, my table is saved or printed" {
+  mishap = each(Mishap.all)
+
+  // There's no edit, or one that was saved, one that's undone at once, or one that isn't yet saved.
+  (earlier, later, tempo) = each(("", "", 120), ("T", "", 121), ("", "Tu", 120), ("", "T", 121))
+  (key, signal) =
+    each(("q", none), ("\x03", none), ("", some(each(unix.SignalKind.term, :hup, :int, :quit))))
+  if signal is some(kind) { Signals.after(2200ms, kind) }
+  exit_code = run_while([earlier, later + key], () => {
+    next_turn()
+    found = mishap.happen()
+    next_turn()
+    if mishap.can_be_replaced {
+      expect load_table() == blank_at(tempo) and not Stdout.out.contains(`"tempo"`)
+      expect kept_files().size == logged("table-kept-1.json") == if found is none { 0 } else { 1 }
+      expect Fs.files.get("set/table-kept-1.json") == found
+    } else {
+      expect Stdout.out.contains(piece.table_text(blank_at(tempo))) and logged("printed above") == 1
+      if mishap is :unreadable { expect Fs.files["set/table.json"] == hand_edit }
+    }
+  })
+
+  expect Signals.exit_signal == signal
+  expect exit_code == if not mishap.can_be_replaced { 1 } else if key == "q" { 0 } else { 130 }
+}
