@@ -28,6 +28,8 @@
 10. If any suggestions are ticked, Enter makes no change that I didn't tick.
 11. One `u` brings back exactly the table that I had before Enter.
 12. No key with Alt changes my table.
+13. After I quit, the table on the screen is saved or printed, unless a valid hand edit took its
+    place after my last save.
 
 ## Other rules that a player would notice
 - A column is one loop, whose rows each hold a pitch, a length and a priority together.
@@ -79,6 +81,7 @@
   end, it's named, and the exit code is 1.
 - The table is saved within half a second of an edit, and at the end. If that last save fails, the
   table is printed and the exit code is 1. Undo doesn't outlast the program.
+- A save doesn't make a deleted folder again, so it fails.
 - A failed save that's tried again keeps the same outside version only once, unless its kept file
   has meanwhile been changed or removed. What a failed save left in table.json isn't kept.
 - A save fails if table.json is a link to a kept file, since it would replace that file.

@@ -57,10 +57,18 @@ fn save_changes(folder: Path, edit state: State) {
   state.app.save_problem = none
 }
 
+// The last save. After it, there's no table on the screen to save again.
 fn save_or_print(folder: Path, edit state: State) {
   claim if succeeds { state.saved == old state.app.editor.song } else { Console.print called }
   claim state.app.editor.song == old state.app.editor.song
 
+  // An earlier save only counts if table.json is still a table: that one, or a valid hand edit.
+  claim if succeeds {
+    TableFile.save(_, folder, state.app.editor.song) returned _
+      or (old state.saved == state.app.editor.song and piece.has_table(folder) returned true)
+  }
+
+  if not piece.has_table(folder) { state.saved = none }
   save_changes(folder, edit state) catch e {
     Console.print(piece.table_text(state.app.editor.song))
     fail Failure { message: "can't save the table, so it's printed above: {e}" }
@@ -154,6 +162,7 @@ fn run(folder: Path, starting_song: Song) -> Ending {
     io.lock,
     TableFile.load,
     TableFile.save,
+    piece.has_table,
     piece.save_note_list,
   ]
 

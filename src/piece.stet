@@ -46,6 +46,26 @@ pub fn TableFile.load(edit self, folder: Path) -> Song? {
   json.decode_saved<Song>(contents)
 }
 
+// Says whether table.json is a table that the program could open now.
+pub fn has_table(folder: Path) -> Bool {
+  claim never uses files except [files.read]
+  claim if result {
+    any io.read(path, _) returned contents {
+      path == table_path(folder) and json.decode_saved<Song>(contents) returned _
+    }
+  }
+
+  {
+    // Reading a pipe would wait for ever.
+    if io.stat(table_path(folder))?.kind != :file { return false }
+    _ = json.decode_saved<Song>(io.read(table_path(folder)))
+  } catch _ {
+    return false
+  }
+
+  true
+}
+
 pub fn table_text(song: Song) -> Text { json.pretty(json.encode(song)) }
 
 pub fn TableFile.save(edit self, folder: Path, song: Song) {
