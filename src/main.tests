@@ -731,3 +731,8 @@ test "whatever became of table.json, and however I quit, my table is saved or pr
   expect Signals.exit_signal == signal
   expect exit_code == if not mishap.can_be_replaced { 1 } else if key == "q" { 0 } else { 130 }
 }
+
+test "a list that I ask for just before q is saved, even if the table can't be" {
+  exit_code = run_while(["wq"], () => Fs.denied = ["set/table.json"])
+  expect exit_code == 1 and logged("printed above") == 1 and io.exists("set/notes.csv")
+}
