@@ -235,6 +235,7 @@ type ListKey = whole | passage | note | move
 test "each list that's asked for is saved, or else it's named at the end" (
   keys: [(ListKey, Bool); 5],
   is_denied: [Bool; 2],
+  does_table_fail: Bool,
 ) {
   run_as_written()
   files = ["set/notes.csv", "set/notes-bar-1.csv"]
@@ -255,7 +256,12 @@ test "each list that's asked for is saved, or else it's named at the end" (
   }
 
   Stdin.after(time, "q")
-  exit_code = main()
+  (exit_code, _) = tasks.all(main, () => {
+    _ = tasks.sleep(300ms)
+    if does_table_fail { Fs.denied.push("set/table.json") }
+  })
+
+  expect logged("printed above") == if does_table_fail { 1 } else { 0 }
   is_wanted = [keys.any(key => key.0 is :whole), keys.any(key => key.0 is :passage)]
   for at, file in files {
     expect Fs.files.has(file) == (is_wanted[at] and not is_denied[at])
