@@ -76,7 +76,8 @@
   the notes that are held into them, and has fewer bars near either end of the checked span.
 - Saving a note list replaces the earlier one of that name without asking.
 - Keys wait while a note list is written, so the table is saved first. After `q` or Ctrl-C, the
-  lists that were asked for are finished. A signal gives them up, and any earlier files stay.
+  lists that were asked for are finished, even if the table had to be printed. A signal gives them
+  up, and any earlier files stay.
 - If a note list can't be saved, the screen says so until that file is. If it still isn't at the
   end, it's named, and the exit code is 1.
 - The table is saved within half a second of an edit, and at the end. If that last save fails, the

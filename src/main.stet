@@ -205,12 +205,26 @@ fn name_kept_files(file: TableFile) {
 
 // Runs the screen, and then saves what's left to save.
 fn edit_piece(folder: Path, edit state: State) -> Ending {
-  var ending = run_on_screen(folder, edit state) catch e {
+  ending = run_on_screen(folder, edit state) catch e {
     save_if_edited(folder, edit state)
     fail Failure { message: "can't use the terminal: {e}" }
   }
 
-  save_or_print(folder, edit state)
+  save_or_print(folder, edit state) catch failure {
+    state.app.save_problem = "{failure.message}"
+    _ = finish_lists(folder, edit state, ending) catch e { Log.line("sixvoices: {e.message}") }
+    fail failure
+  }
+
+  finish_lists(folder, edit state, ending)
+}
+
+// Saves the lists that are still wanted, and fails if any list is left unsaved. A signal meanwhile
+// changes how the program ends.
+fn finish_lists(folder: Path, edit state: State, screen_ending: Ending) -> Ending {
+  proved require state.saved == state.app.editor.song or state.app.save_problem is not none
+
+  var ending = screen_ending
   if ending is not :signaled {
     // Catching the signal lets a list that it stops remove its temporary file.
     (_, received) = sockets.until_signal([:int, :term, :hup], time_to_stop, () => {
