@@ -1,4 +1,5 @@
 import ./helpers { loop_of, song_of }
+import ./sample
 import ./screens { Screen, escape }
 
 // Returns every way in which a terminal sends a key with Alt: as Esc and the key, or as a sequence
@@ -51,4 +52,37 @@ test "in a question, a key with Alt changes nothing but the answer" {
     expect screen.state.editor == asking.state.editor and screen.state.ticked == asking.state.ticked
     expect screen.state.playhead() == 0 and not screen.session.has_quit()
   }
+}
+
+const too_long = "Lengths go from 1 to 999 steps."
+
+// The cursor is on the length of Bass row 1, which is 3.
+fn on_a_length() -> Screen {
+  var screen = Screen(sample.loops())
+  _ = screen.press(screens.right)
+  screen
+}
+
+fn Screen.length(self) -> Int? { (try @state.editor.song.loops[0].rows[0]).length }
+
+test "digits make one length, until another key comes between them" {
+  (keys, length) = each(("12", 12), ("4l2", 2), ("4\r2", 2), ("4  2", 2), ("4ss2", 2))
+  var screen = on_a_length()
+  _ = screen.press(keys)
+  expect screen.length() == length
+}
+
+test "a digit that comes three seconds later starts a new length" {
+  var screen = on_a_length()
+  _ = screen.press("4")
+  screen.session.advance(3s)
+  _ = screen.press("2")
+  expect screen.length() == 2
+}
+
+test "every digit after the third is refused" {
+  var screen = on_a_length()
+  expect screen.press(each("1024", "10245")).contains(too_long) and screen.length() == 102
+  screen.session.advance(3s)
+  expect not screen.press("7").contains(too_long) and screen.length() == 7
 }
