@@ -1,3 +1,4 @@
+import random
 import ./helpers { loop_of, song_of }
 import ./sample
 import ./screens { Screen, escape }
@@ -85,4 +86,44 @@ test "every digit after the third is refused" {
   expect screen.press(each("1024", "10245")).contains(too_long) and screen.length() == 102
   screen.session.advance(3s)
   expect not screen.press("7").contains(too_long) and screen.length() == 7
+}
+
+// None of these moves the cursor or changes a note.
+const other_keys = [
+  "l", "\r", "z", " ", "i", "w", "T", "U", "ss", "?\r", "r\r", "m\r", "j1\r", "\x1b", "\x1b4",
+  "\x0c", "\x1a", "\x1bOP", "\x1b[2~", "\x1b[200~4\x1b[201~",
+]
+
+const pauses = [1ms, 700ms, 1999ms, 2s, 1h]
+
+test "a length is the digits since the last other key or two seconds' pause, up to three" (
+  seed: u32,
+) {
+  var screen = in_use(), rng = random.new(seed), number = "", length = 4, quiet_for = 0s
+  _ = screen.press(screens.right)
+  for _ in 0..40 {
+    if rng.chance(0.3) {
+      pause = pauses[rng.below(pauses.size)]
+      screen.session.advance(pause)
+      quiet_for += pause
+      if quiet_for >= 2s { number = "" }
+      continue
+    }
+
+    quiet_for = 0s
+    if rng.chance(0.25) {
+      _ = screen.press(other_keys[rng.below(other_keys.size)])
+      number = ""
+    } else {
+      digit = rng.below(10)
+      is_refused = number.size == 3 or (number == "" and digit == 0)
+      expect screen.press("{digit}").contains(too_long) == is_refused
+      if not is_refused {
+        number += "{digit}"
+        length = number.to_int() else panic("it's digits")
+      }
+    }
+
+    expect screen.length() == length
+  }
 }
