@@ -41,6 +41,9 @@
 - A new note takes the lowest free voice. A note that was cut doesn't come back.
 - Pitches go from C-1 to G9, lengths from 1 to 999 steps, priorities from 1 to 9 (9 is the highest),
   voices from 1 to 64 and the tempo from 20 to 300. Loops have no limit on their number or length.
+- A key with Ctrl or Alt ends a length that's being typed, like any other. A refused fourth digit
+  starts the two seconds again, and a refused first `0` starts no number. Keys that had to wait, as
+  for a note list, count as pressed when they're read.
 - A set's length is typed as digits, with commas only between thousands, or as a time. So `4,5` and
   `+5` are refused. The first part of a time is any number of digits, as in `90:00`.
 - A set's time is shown like any other span's, so one bar at 120 bpm is "2 s". Until its check is

@@ -133,16 +133,15 @@ pub fn Editor.type_digit(edit self, digit: Int) {
   note = @note() else fail Refusal.on_a_rest
   @set_field(note, match @cursor.field {
     :pitch => (digit + 1) * 12 + note.pitch % 12
-    :length => if @is_typing_length and note.length < 100 {
-      note.length * 10 + digit
-    } else {
-      digit
-    }
+    :length => if @is_typing_length { note.length * 10 + digit } else { digit }
     :priority => digit
   })
 
   @is_typing_length = @cursor.field is :length
 }
+
+// The next digit starts a new length.
+pub fn Editor.end_number(edit self) { @is_typing_length = false }
 
 pub fn Editor.nudge(edit self, amount: Int) {
   note = @note() else fail Refusal.on_a_rest

@@ -27,6 +27,8 @@ test "digits build up a length until something else happens" {
   editor.move_fields(1)
   for digit in [1, 2, 0] { editor.type_digit(digit) }
   expect editor.note()?.length == 120
+  expect editor.type_digit(4) fails :length_range
+  editor.end_number()
   editor.type_digit(4)
   expect editor.note()?.length == 4
   editor.move_rows(4)

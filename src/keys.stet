@@ -5,6 +5,8 @@ import ./app { App }
 import ./editor as editing { Editor }
 import ./timing
 
+const pause_after_number = 2s
+
 table semitone_of(letter: Char) -> Int? {
   'c'  => 0
   'd'  => 2
@@ -84,8 +86,20 @@ fn press_in_advice(edit state: App, key: Key, mods: Mods) {
   }
 }
 
+// Any other key ends a number, even one that the program has no use for, and so does a pause.
+fn watch_for_end_of_number(edit state: App) {
+  now = ui.elapsed()
+  ui.intercept_keys(event => {
+    is_digit = event is :key(:char('0'..='9'), :plain | :shift)
+    if not is_digit or now - state.last_key_at >= pause_after_number { state.editor.end_number() }
+    state.last_key_at = now
+    false
+  })
+}
+
 // Keys with Ctrl or Alt are left alone, so that Ctrl-C, Ctrl-L and Ctrl-Z work as usual.
 pub fn listen(edit state: App) {
+  watch_for_end_of_number(edit state)
   ui.on_event(event => {
     :key(key, mods) = event else return false
     if mods is not :plain | :shift { return false }

@@ -91,7 +91,7 @@ test "every digit after the third is refused" {
 // None of these moves the cursor or changes a note.
 const other_keys = [
   "l", "\r", "z", " ", "i", "w", "T", "U", "ss", "?\r", "r\r", "m\r", "j1\r", "\x1b", "\x1b4",
-  "\x0c", "\x1a", "\x1bOP", "\x1b[2~", "\x1b[200~4\x1b[201~",
+  "\x0c", "\x1bOP", "\x1b[2~", "\x1b[200~4\x1b[201~",
 ]
 
 const pauses = [1ms, 700ms, 1999ms, 2s, 1h]
@@ -100,7 +100,7 @@ test "a length is the digits since the last other key or two seconds' pause, up 
   seed: u32,
 ) {
   var screen = in_use(), rng = random.new(seed), number = "", length = 4, quiet_for = 0s
-  _ = screen.press(screens.right)
+  _ = screen.press("T{screens.right}")  // This leaves nothing for U to redo.
   for _ in 0..40 {
     if rng.chance(0.3) {
       pause = pauses[rng.below(pauses.size)]

@@ -742,3 +742,10 @@ test "a list that I ask for just before q is saved, even if the table can't be" 
   exit_code = run_while(["wq"], () => Fs.denied = ["set/table.json"])
   expect exit_code == 1 and logged("printed above") == 1 and io.exists("set/notes.csv")
 }
+
+test "a length is ended by Ctrl-Z, or by a pause in which nothing is drawn" {
+  (keys, pause, length) = each(("4", 1900ms, 42), ("4", 2100ms, 2), ("4\x1a", 500ms, 2))
+  Stdin.after(1100ms + pause, "2q")
+  exit_code = run_while([screens.right + keys], sample_text, () => {})
+  expect exit_code == 0 and load_table()?.loops[0].rows[0]?.length == length
+}
