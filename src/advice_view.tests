@@ -332,3 +332,36 @@ test "whatever is ticked, Enter takes just that or says why not, and one u undoe
 
   expect screen.state.editor.song == song
 }
+
+const less_good = "Together they do less good than one alone. None was taken. Untick some with x."
+
+test "ticked ones that cancel out are refused, and stay ticked to choose among" {
+  var screen = advised(sample.loops())
+  screen.tick(["Shift Bass 3 steps later", "Shift Pad 3 steps later"])
+  text = screen.press("\r")
+  expect text.lines().has(less_good) and text.count("✓") == 2
+  expect screen.state.editor.song == sample.loops() and not screen.state.editor.has_history()
+
+  _ = screen.press("x")
+  screen.tick([lead_7])
+  expect screen.press("\r").contains("Took 2 suggestions") and screen.damage() == (0, 0)
+}
+
+test "ticked ones have to do as well as the best of them, and a tie is taken" {
+  (other, words, damage) = each(
+    (lead_7, less_good, (6, 6)),
+    ("Shift Arp 1 step earlier", "Took 2 suggestions", (4, 4)),
+    ("Shift Stab 6 steps earlier", "Together they'd make things worse", (6, 6)),
+  )
+
+  var screen = advised(with_set(sample.loops(), 1350))
+  screen.tick([other, "Shift Lead 2 steps earlier"])
+  expect screen.press("\r").contains(words) and screen.damage() == damage
+}
+
+test "if I press x too early, the screen stops saying so once the list is complete" {
+  var screen = Screen(sample.loops())
+  expect screen.press("sx").contains("Still looking")
+  text = screen.settle()
+  expect not text.contains("Still looking") and not text.contains("✓") and text.contains("x tick")
+}
