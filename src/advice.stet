@@ -215,6 +215,13 @@ spec fn does_no_harm(after: Song, song: Song, limit: Int) -> Bool {
   }
 }
 
+// It cuts fewer notes than was promised, or as many and loses no more steps.
+spec fn lives_up_to(figures: Damage, promised: Damage) -> Bool {
+  figures.by_priority.sum() < promised.by_priority.sum()
+    or (figures.by_priority.sum() == promised.by_priority.sum()
+      and figures.lost_steps <= promised.lost_steps)
+}
+
 // Taking a suggestion leaves the set as long as it was, and what's heard in it is no worse.
 pub proof fn never_harms_set(search: Search, at: Size) {
   require at < search.found.size
@@ -254,6 +261,15 @@ pub fn Search.find(self, target: Target) -> Size? {
 pub fn Search.combined(self, changes: [Change]) -> Song? {
   claim if result is some(after) { after == all_applied(changes, @song) }
   claim if result is some(after) { does_no_harm(after, @song, @limit) }
+
+  // Its true figures are at least as good as those on the line of each change.
+  claim if result is some(after) {
+    any figures: Damage {
+      is_damage_of(figures, after, @limit) and every line in @found {
+        if changes.has(line.change) { lives_up_to(figures, line.after) }
+      }
+    }
+  }
 
   var trial = Survey.new(all_applied(changes, @song), @limit)
   while not trial.is_finished() { _ = trial.advance(Int.max_value()) }

@@ -327,6 +327,10 @@ test "whatever is ticked, Enter takes just that or says why not, and one u undoe
     _ = screen.press(escape)
     _ = screen.settle()
     expect screen.state.survey.damage.is_within(before)
+    for line in search.found.filter(found => picked.has(found.change)) {
+      expect screen.damage() <= (line.after.cuts(), line.after.lost_steps)
+    }
+
     _ = screen.press("u")
   }
 
@@ -364,4 +368,21 @@ test "if I press x too early, the screen stops saying so once the list is comple
   expect screen.press("sx").contains("Still looking")
   text = screen.settle()
   expect not text.contains("Still looking") and not text.contains("✓") and text.contains("x tick")
+}
+
+test "whenever x came too early, the complete list looks as if it hadn't been pressed" {
+  song = Song { ..sample.loops(), set_bars: each(none, 1350) }
+  complete = advised(song).press("")
+  var screen = Screen(song)
+  _ = screen.press("s")
+  for _ in 0..each(0, 1, 5) { screen.state.work() }
+  expect screen.press("x").contains("Still looking")
+  screen.state.work()
+  expect screen.press("").contains("Still looking") and screen.settle() == complete
+}
+
+test "any other message outlasts the search" {
+  var screen = Screen(sample.loops())
+  _ = screen.press("sxu")
+  expect screen.settle().contains("There's nothing to undo.")
 }
