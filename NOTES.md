@@ -1,10 +1,7 @@
 # Notes
 
 ## Open questions about the spec
-- Should Enter take ticked suggestions that make things worse together? The ticket says that it takes
-  the ticked ones, but rule 5 says that taking a suggestion never does harm. In the sample with a set
-  of 1,350 bars, "Shift Lead 2 steps earlier" and "Shift Stab 6 steps earlier" each cut 4 notes in
-  place of 6, and together they cut 7. For now rule 5 wins, and Enter refuses them.
+None.
 
 ## Rules that must always hold
 1. No more notes sound at once than the synthesizer has voices.
@@ -30,6 +27,7 @@
 12. No key with Alt changes my table.
 13. After I quit, the table on the screen is saved or printed, unless a valid hand edit took its
     place after my last save.
+14. What Enter takes does at least as much good as any one of the ticked lines promised.
 
 ## Other rules that a player would notice
 - A column is one loop, whose rows each hold a pitch, a length and a priority together.
@@ -60,9 +58,8 @@
   the end of the set, or with no set, of a cycle. A cut, with all its lost steps, counts on the step
   where it happens. A change that's worse is treated as one that doesn't help, so another shift or
   length may take its place.
-- If the ticked suggestions together would be worse than the table as it is, Enter takes none of
-  them and says so, and the ticks stay. They're taken if they're merely no better, or do less good
-  than one of them alone. Keys wait while that's checked.
+- Ticked suggestions that are both worse than the table as it is, and less good than one of them
+  alone, are refused as worse. "Less good" goes by a line's two figures, and not by priorities.
 - Taking one suggestion puts the cursor on its loop or note. Taking several leaves it where it is.
 - A key or an answer that leaves the table as it was, such as a refused edit, leaves the ticks too.
 - With a set, a loop's shifts are tried up to half its rows each way. Of a loop's equally good

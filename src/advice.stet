@@ -14,6 +14,12 @@ pub data Target { column: Size, row: Size? }
 
 pub data Suggestion { change: Change, after: Damage }
 
+// Why several suggestions can't be taken together.
+pub table Objection | message: Str {
+  worse             | "Together they'd make things worse, so none was taken. Untick some with x."
+  less_good         | "Together they do less good than one alone. None was taken. Untick some with x."
+}
+
 pub fn Change.target(self) -> Target {
   match self {
     :shift(column, _) => Target { column, row: none }
@@ -158,6 +164,10 @@ fn Suggestion.rank(self) -> (Int, Int, Bool) {
   (@after.cuts(), @after.lost_steps, @change is :shorten(..))
 }
 
+fn Suggestion.does_better_than(self, other: Damage) -> Bool {
+  (@after.cuts(), @after.lost_steps) < (other.cuts(), other.lost_steps)
+}
+
 pub type Search {
   song: Song,
   limit: Limit,
@@ -256,16 +266,16 @@ pub fn Search.find(self, target: Target) -> Size? {
   @found.find_where(suggestion => suggestion.change.target() == target)
 }
 
-// Returns the song with all of these changes, or none if that's worse than the song as it is.
-// Changes that each help can do harm together, so this takes a whole survey.
-pub fn Search.combined(self, changes: [Change]) -> Song? {
-  claim if result is some(after) { after == all_applied(changes, @song) }
-  claim if result is some(after) { does_no_harm(after, @song, @limit) }
+// Returns the song with all of these changes. Changes that each help can do harm together, or
+// cancel out, so this takes a whole survey.
+pub fn Search.combined(self, changes: [Change]) -> Song {
+  claim if succeeds { result == all_applied(changes, @song) }
+  claim if succeeds { does_no_harm(result, @song, @limit) }
 
   // Its true figures are at least as good as those on the line of each change.
-  claim if result is some(after) {
+  claim if succeeds {
     any figures: Damage {
-      is_damage_of(figures, after, @limit) and every line in @found {
+      is_damage_of(figures, result, @limit) and every line in @found {
         if changes.has(line.change) { lives_up_to(figures, line.after) }
       }
     }
@@ -274,7 +284,10 @@ pub fn Search.combined(self, changes: [Change]) -> Song? {
   var trial = Survey.new(all_applied(changes, @song), @limit)
   while not trial.is_finished() { _ = trial.advance(Int.max_value()) }
   performance = trial.performance()
-  if not performance.is_within(@performance) { return none }
+  if not performance.is_within(@performance) { fail Objection.worse }
+  if @found.any(line => changes.has(line.change) and line.does_better_than(trial.damage)) {
+    fail Objection.less_good
+  }
 
   proof figures_are_true(trial)
   prove does_no_harm(trial.song, @song, @limit) by {

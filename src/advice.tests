@@ -390,10 +390,25 @@ test "several changes do to each row what the model does" (drawn: Drawn, seed: u
   expect all_applied(picked, song) == model_applied(picked, song)
 }
 
-fn is_refused(picked: [Change], song: Song, limit: Limit = survey.default_limit) -> Bool {
-  after = Search.new(surveyed(song, limit)).combined(picked) else return true
+fn objection_to(picked: [Change], song: Song, limit: Limit = survey.default_limit) -> Objection? {
+  var search = Search.new(surveyed(song, limit))
+  search.advance(Int.max_value())
+  after = search.combined(picked) catch objection { return objection }
   expect after == model_applied(picked, song)
-  false
+  none
+}
+
+// Returns what the rules say of these changes, if `cuts` is how the model judges a song.
+fn model_objection(picked: [Change], song: Song, cuts: fn(Song) -> (List<Int>, Int)) -> Objection? {
+  together = cuts(model_applied(picked, song))
+  if is_worse(together, cuts(song)) { return :worse }
+  for change in picked {
+    alone = cuts(model_applied([change], song))
+    if together.0.size > alone.0.size { return :less_good }
+    if together.0.size == alone.0.size and together.1 > alone.1 { return :less_good }
+  }
+
+  none
 }
 
 test "two suggestions that together lose more steps are refused" {
@@ -401,7 +416,7 @@ test "two suggestions that together lose more steps are refused" {
   picked: List<Change> = [:shift(0, 1), :shift(1, -1)]
   expect picked.all(change => changes(song).has(change))
   expect figures(song) == (1, 1) and figures(all_applied(picked, song)) == (1, 2)
-  expect is_refused(picked, song)
+  expect objection_to(picked, song) == :worse
 }
 
 test "so are two that together only harm the opening" {
@@ -409,38 +424,38 @@ test "so are two that together only harm the opening" {
   song = song_of(1, [loop_of("A", 8, [(7, 3, 3)]), loop_of("B", 8, [(0, 1, 2)])])
   picked: List<Change> = [:shift(0, 2), :shift(1, 2)]
   expect picked.all(change => changes(song).has(change))
-  expect figures(all_applied(picked, song)) == figures(song) and is_refused(picked, song)
+  expect figures(all_applied(picked, song)) == figures(song)
+  expect objection_to(picked, song) == :worse
 }
 
-test "two that together are no better and no worse aren't refused" {
+test "two that together are no better and no worse do less good than either" {
   song = song_of(1, [loop_of("A", 17, [(0, 1, 2)]), loop_of("B", 19, [(0, 1, 1)])])
   set = with_set(song, 4)
   expect figures(all_applied(changes(set), set)) == figures(set)
-  expect changes(set).size == 2 and not is_refused(changes(set), set)
+  expect changes(set).size == 2 and objection_to(changes(set), set) == :less_good
 }
 
-test "in a set, suggestions are refused together just if the model finds them worse" (
+test "in a set, suggestions are refused together just as the model says" (
   drawn: DrawnSet,
   seed: u32,
 ) {
   song = drawn.song()
   picked = some_changes(song, seed)
-  expect is_refused(picked, song) == is_worse(set_cuts(model_applied(picked, song)), set_cuts(song))
+  expect objection_to(picked, song) == model_objection(picked, song, set_cuts)
 }
 
-test "with no set, they're refused just if the model is ever behind, or worse once it repeats" (
+test "with no set, they're worse if the model is ever behind, or else judged once it repeats" (
   drawn: Drawn,
   seed: u32,
 ) {
   song = drawn.song()
   picked = some_changes(song, seed)
-  after = model_applied(picked, song)
-  expect is_refused(picked, song)
-    == (is_ever_behind(running_totals(after), running_totals(song))
-      or is_worse(distant_cuts(after), distant_cuts(song)))
+  is_behind = is_ever_behind(running_totals(model_applied(picked, song)), running_totals(song))
+  expect objection_to(picked, song)
+    == if is_behind { :worse } else { model_objection(picked, song, distant_cuts) }
 }
 
-test "if the cycle is too long, they're refused just if the model finds the span worse" (
+test "if the cycle is too long, they're refused just as the model says of the span" (
   drawn: Drawn,
   seed: u32,
   steps: u8,
@@ -448,6 +463,6 @@ test "if the cycle is too long, they're refused just if the model finds the span
   song = with_loop_added(drawn.song(), loop_of("long", 101, [(5, 9, 3)]))
   limit = Int(steps) * 37 % 100 + 1  // Generated numbers are mostly small.
   picked = some_changes(song, seed, limit)
-  expect is_refused(picked, song, limit)
-    == is_worse(model_cuts(model_applied(picked, song), 0, limit), model_cuts(song, 0, limit))
+  expect objection_to(picked, song, limit)
+    == model_objection(picked, song, heard => model_cuts(heard, 0, limit))
 }

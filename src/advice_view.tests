@@ -320,8 +320,9 @@ test "whatever is ticked, Enter takes just that or says why not, and one u undoe
   }
 
   if picked.is_empty() { return }
-  if screen.press("\r").contains("none was taken") {
-    expect picked.size > 1 and search.combined(picked) is none
+  if screen.press("\r").contains("Untick some with x.") {
+    expect picked.size > 1 and screen.state.ticked.size == picked.size
+    expect search.combined(picked) fails _
   } else {
     expect screen.state.editor.song == advice.all_applied(picked, song)
     _ = screen.press(escape)

@@ -184,8 +184,8 @@ pub fn App.take_suggestions(edit self) {
   if @ticked.is_empty() { return @take_one(search.found[at].change) }
   changes = search.found.map(found => found.change).filter(change => @ticked.has(change.target()))
   if changes is [change] { return @take_one(change) }
-  after = search.combined(changes) else {
-    @notice = :problem("Together they'd make things worse, so none was taken. Untick some with x.")
+  after = search.combined(changes) catch objection {
+    @notice = :problem(objection.message)
     return
   }
 
