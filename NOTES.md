@@ -60,6 +60,8 @@ None.
   length may take its place.
 - Ticked suggestions that are both worse than the table as it is, and less good than one of them
   alone, are refused as worse. "Less good" goes by a line's two figures, and not by priorities.
+- "Still looking" goes once the list is complete, and the early `x` ticks nothing. "Still checking"
+  stays until the next key, since a check may end before it could be read.
 - Taking one suggestion puts the cursor on its loop or note. Taking several leaves it where it is.
 - A key or an answer that leaves the table as it was, such as a refused edit, leaves the ticks too.
 - With a set, a loop's shifts are tried up to half its rows each way. Of a loop's equally good

@@ -13,7 +13,10 @@ import ./timing
 // How much checking is done between two looks at the keyboard, in the units of `Survey.advance`.
 const slice = 10_000_000
 
-pub type Notice = news(Text) | problem(Text)
+pub type Notice =
+  | news(Text)
+  | problem(Text)
+  | still_looking  // A tick came too early. This also goes once the list is complete.
 
 // What's shown below the table.
 pub type Pane = voices | cuts | line_ups | hidden
@@ -55,9 +58,10 @@ pub fn App.new(song: Song) -> App {
   state
 }
 
+fn App.is_list_complete(self) -> Bool { @search is some(search) and search.is_finished() }
+
 pub fn App.has_work(self) -> Bool {
-  not @survey.is_finished()
-    or (@is_advising and not (@search is some(search) and search.is_finished()))
+  not @survey.is_finished() or (@is_advising and not @is_list_complete())
 }
 
 pub fn App.work(edit self) {
@@ -65,6 +69,7 @@ pub fn App.work(edit self) {
   if not @is_advising or not @survey.is_finished() { return }
   if @search is none { @search = Search.new(@survey) }
   if edit @search is some(search) { search.advance(left) }
+  if @notice is some(:still_looking) and @is_list_complete() { @notice = none }
 }
 
 // Every use of the editor comes through here, so the results on the screen are never stale.
@@ -165,8 +170,8 @@ pub fn App.move_suggestion(edit self, lines: Int) {
 
 // Until the list is complete, a better change may still take the place of the one on a line.
 pub fn App.toggle_tick(edit self) {
-  if not (@search is some(search) and search.is_finished()) {
-    @notice = :problem("Still looking. Please wait until the list is complete, and then tick.")
+  if not @is_list_complete() {
+    @notice = :still_looking
     return
   }
 

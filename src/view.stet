@@ -82,6 +82,10 @@ fn status_line(state: App) {
   match state.notice {
     some(:news(text)) => ui.text(text, style: styles.good)
     some(:problem(text)) => ui.text(text, style: styles.bad)
+    some(:still_looking) => ui.text(
+      "Still looking. Please wait until the list is complete, and then tick.",
+      style: styles.bad,
+    )
     none => ui.label(hint(state), style: styles.faint)
   }
 }
