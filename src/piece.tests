@@ -1,4 +1,5 @@
 // These tests run whole copies of the program on one simulated machine.
+import random
 import extra/tui
 import server/scenarios { HostProcess, becomes_true, read_file, start_command, wait, write_file }
 import ./main
@@ -45,11 +46,18 @@ fn expect_turned_away() {
   expect program.terminal_output().contains("that piece is already open somewhere else")
 }
 
+// Has the piece's folder and another change places.
+fn swap_in(other: Path) {
+  io.rename("set", "aside")
+  io.rename(other, "set")
+  io.rename("aside", other)
+}
+
 // Moves the folder away, and puts a copy in its place.
 fn restore(moved_to: Path) {
-  io.rename("set", moved_to)
-  io.make_folders("set")
-  for name in io.list_names(moved_to) { io.copy_file("{moved_to}/{name}", "set/{name}") }
+  io.make_folders(moved_to)
+  io.copy_file("set/table.json", "{moved_to}/table.json")
+  swap_in(moved_to)
 }
 
 fn saved_tempo() -> Int { json.decode_saved<Song>(io.read("set/table.json")).tempo }
@@ -84,5 +92,73 @@ test "a replaced folder belongs to the first copy once that has saved to it" wit
     expect saved_tempo() == 119
     first.type_text("q")
     expect first.wait_for_exit(1s) == 0
+  })
+}
+
+// What the rules say of a copy of the program, and of a folder. A folder's owner is the place of a
+// copy in the list of them.
+data Running { program: HostProcess, tempo: Int, is_saved: Bool = true }
+data Place { tempo: Int, owner: Size? = none }
+
+test "however folders are replaced, just the copy that has one opens it or saves there" (seed: u32)
+    with scenarios {
+  scenarios.run(main.main, autostart: false, () => {
+    write_file("set/table.json", table_text(sample.blank()))
+    var rng = random.new(seed), copies: List<Running?> = [none, none]
+    var folder = Place { tempo: 120 }, moved = List<Place>()
+    for _ in 0..16 {
+      at = rng.below(copies.size)
+      may_use = folder.owner is none or folder.owner == at
+      if rng.chance(0.2) {
+        restore("old-{moved.size}")
+        moved.push(folder)
+        folder.owner = none
+      } else if not moved.is_empty() and rng.chance(0.15) {
+        earlier = rng.below(moved.size)
+        swap_in("old-{earlier}")
+        swap(edit folder, edit moved[earlier])
+      } else if copies[at] is none {
+        if may_use {
+          copies[at] = Running { program: open_piece(), tempo: folder.tempo }
+        }
+
+        if may_use { folder.owner = at } else { expect_turned_away() }
+      } else if rng.chance(0.2) and copies[at].take() is some(ending) {
+        ending.program.type_text("q")
+        expect ending.program.wait_for_exit(1s) is not none
+        expect ending.program.terminal_output().contains(`"tempo": `) == not ending.is_saved
+        if folder.owner == at { folder.owner = none }
+        for edit other in moved {
+          if other.owner == at { other.owner = none }
+        }
+      } else if edit copies[at] is some(running) {
+        if rng.chance(0.7) {
+          running.program.type_text(if at == 0 { "t" } else { "T" })
+          running.tempo += if at == 0 { -1 } else { 1 }
+          running.is_saved = false
+        } else {
+          running.program.type_text("w")
+          wait(1s)
+          expect io.exists("set/notes.csv") == may_use
+          io.remove("set/notes.csv")
+          if may_use { folder.owner = at }
+        }
+      }
+
+      // By now an edit is saved if it may be, even one that was refused before.
+      wait(1s)
+      for index, edit slot in copies {
+        edit running = slot else continue
+        if not running.is_saved and (folder.owner is none or folder.owner == index) {
+          folder = Place { tempo: running.tempo, owner: index }
+          running.is_saved = true
+        }
+
+        expect screen_of(running.program).contains("Not saved: the piece is open somewhere else")
+          == not running.is_saved
+      }
+
+      expect saved_tempo() == folder.tempo
+    }
   })
 }
