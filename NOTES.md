@@ -89,5 +89,10 @@ None.
   has meanwhile been changed or removed. What a failed save left in table.json isn't kept.
 - A save fails if table.json is a link to a kept file, since it would replace that file.
 - If the terminal can't be used, the table is only saved if there was an edit, even an undone one.
-- A piece can be open in only one copy of the program. A table.json that can't be read is left
-  alone, and the program doesn't start. The same goes for a link that leads out of the folder.
+- A folder that's moved away still belongs to the copy that had it. A note list that was being
+  written goes with it.
+- A save that's refused because another copy has the folder is tried again like any other. So once
+  that copy ends, its table is kept and mine takes its place. With nothing to save at the end, that
+  copy's table is left alone like a valid hand edit.
+- At the start, a table.json that can't be read is left alone, and the program doesn't start. The
+  same goes for a link that leads out of the folder.

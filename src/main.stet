@@ -12,7 +12,7 @@ import terminal
 import extra/term_ui as ui
 import ./app { App }
 import ./note_list { Extent }
-import ./piece { TableFile }
+import ./piece { HeldLocks, Locks, TableFile }
 import ./sample
 import ./song { Song }
 import ./timing
@@ -155,11 +155,12 @@ fn run_on_screen(folder: Path, edit state: State) -> Ending {
 }
 
 fn run(folder: Path, starting_song: Song) -> Ending {
-  // A table is only saved once the folder's lock was taken, and any table there has been read.
-  claim before TableFile.save(_, _, _) { io.lock returned _ and TableFile.load returned _ }
+  // A table is only read once the folder's lock was taken, and only saved once it has been read.
+  claim before TableFile.load(_, _) { piece.hold(folder) returned _ }
+  claim before TableFile.save(_, _, _) { TableFile.load returned _ }
   claim never uses files except [
     io.make_folders,
-    io.lock,
+    piece.hold,
     TableFile.load,
     TableFile.save,
     piece.has_table,
@@ -176,7 +177,7 @@ fn run(folder: Path, starting_song: Song) -> Ending {
   io.make_folders(folder) catch e { fail Failure { message: "can't make the folder: {e}" } }
 
   // Two copies of the program would save over each other's work.
-  _lock = io.lock("{folder}/", wait: 0s) catch e {
+  piece.hold(folder) catch e {
     if e.reason is :busy {
       fail Failure { message: "that piece is already open somewhere else" }
     }
@@ -248,8 +249,10 @@ fn finish_lists(folder: Path, edit state: State, screen_ending: Ending) -> Endin
 fn main() -> u8 {
   options = cli.read<Options>("sixvoices") catch e { return cli.report(e) }
   starting_song = if options.blank { sample.blank() } else { sample.loops() }
-  ending = run(options.folder.path(), starting_song) catch failure {
-    return io.report(1, "sixvoices: {failure.message}")
+  ending = with Locks = HeldLocks.new() {
+    run(options.folder.path(), starting_song) catch failure {
+      return io.report(1, "sixvoices: {failure.message}")
+    }
   }
 
   match ending {

@@ -13,6 +13,7 @@ import ./song { Note }
 
 with Env = FakeEnv { vars: Map(), arguments: ["set", "--blank"] },
   Fs, Disk, FileInfo, FileControl = FakeDisk.new(),
+  Locks = HeldLocks.new(),
   Log = FakeLog.new(),
   Signals = FakeSignals.new(),
   Stdin = FakeStdin { input: [], stays_open: true },
@@ -161,7 +162,7 @@ test "W saves the bars around the playhead, and says what it saved" {
   saved = load_table() else panic("it was saved")
   var state = State { app: App.new(saved), saved }
   state.app.ask_for_list(:around(19 * 16))
-  save_lists("set", edit state)
+  with Locks = HeldLocks.new() { save_lists("set", edit state) }
   expect state.app.notice == :news("Saved 8 notes, from bar 12.1.1 to 27.4.4, in notes-bar-20.csv.")
 
   io.remove("set/notes-bar-20.csv")
@@ -748,4 +749,17 @@ test "a length is ended by Ctrl-Z, or by a pause in which nothing is drawn" {
   Stdin.after(1100ms + pause, "2q")
   exit_code = run_while([screens.right + keys], sample_text, () => {})
   expect exit_code == 0 and load_table()?.loops[0].rows[0]?.length == length
+}
+
+test "a list that can't be saved because the folder is gone is named" {
+  exit_code = run_while(["w", "q"], () => io.remove_tree("set"))
+  expect exit_code == 1 and logged("set/notes.csv") == 1 and logged("printed above") == 1
+}
+
+test "a piece whose folder is read-only can still be looked at" {
+  run_as_written()
+  write_outside("table.json", blank_text)
+  file_details.chmod("set", 0o555)
+  Stdin.after(1s, "q")
+  expect main() == 0 and Log.lines.is_empty()
 }

@@ -8,6 +8,50 @@ import ./survey { Survey }
 
 const kept_prefix = "table-kept-"
 
+// The locks that keep other copies of the program out. A lock is on a folder and not on its name,
+// so there's one for each folder that has had the piece's name. They're in a port because the
+// screen's state is copied for each key, and a lock can't be.
+pub shared port Locks = HeldLocks { has, add }
+
+pub type HeldLocks { held: List<(io.Stat, io.Lock)> = [] }
+
+pub fn HeldLocks.new() -> HeldLocks { HeldLocks {} }
+
+pub fn HeldLocks.has(self, folder: io.Stat) -> Bool {
+  @held.any(each => each.0.is_same_file(folder))
+}
+
+pub fn HeldLocks.add(edit self, folder: io.Stat, take lock: io.Lock) { @held.push((folder, lock)) }
+
+// Makes sure that this copy has the folder that's now at this path, and keeps it until it ends. It
+// fails with `:busy` if another copy has it.
+pub fn hold(folder: Path) {
+  claim never uses files except [files.read, io.Folder.open_to_edit, io.Folder.lock]
+  claim if succeeds {
+    Locks.has returned true or (io.Folder.lock returned _ and Locks.add called)
+  }
+
+  opened = io.Folder.open_to_edit(folder)
+  identity = opened.stat() else fail io.error(folder, :missing)
+  if not Locks.has(identity) { Locks.add(identity, opened.lock(wait: 0s)) }
+}
+
+pub type OpenElsewhere { file_name: Text }
+
+pub OpenElsewhere is Shown {
+  fn text(self) -> LogLine {
+    "the piece is open somewhere else, so {@file_name} can't be written"
+  }
+}
+
+// The folder may have been replaced since the last save. A failure names the file.
+fn hold_to_save(folder: Path, file_name: Str) {
+  hold(folder) catch e {
+    if e.reason is :busy { fail OpenElsewhere { file_name } }
+    fail io.error(path_in(folder, file_name), e.reason)
+  }
+}
+
 // What this run knows of table.json, so that a save can tell if it was changed outside.
 pub type TableFile {
   // What the program last read or wrote. A save that fails may have replaced the file all the same,
@@ -71,9 +115,13 @@ pub fn table_text(song: Song) -> Text { json.pretty(json.encode(song)) }
 pub fn TableFile.save(edit self, folder: Path, song: Song) {
   claim if succeeds { io.save returned _ }
 
+  // Nothing is written until this very save has made sure of the folder.
+  claim before io.save(_, _, _) { hold(folder) returned _ }
+  claim before io.save_new(_, _, _) { hold(folder) returned _ }
+
   // Only table.json is replaced, and only if it was missing, was the program's own or has been
   // kept.
-  claim never uses files except [files.read, io.save, io.save_new, io.sync_parent]
+  claim never uses files except [files.read, hold, io.save, io.save_new, io.sync_parent]
   claim before io.save(path, _, _) {
     path == table_path(folder) and any read_if_there(from) returned contents {
       from == path
@@ -88,6 +136,7 @@ pub fn TableFile.save(edit self, folder: Path, song: Song) {
   claim every own in @own { (old @own).has(own) or io.save(_, own[..], _) called }
   claim if succeeds { @own.size == 1 and io.save(_, @own[0][..], _) returned _ }
 
+  hold_to_save(folder, "table.json")
   check_replaceable(folder)
   contents = Frozen.of("{table_text(song)}\n".into_bytes())
   if read_if_there(table_path(folder)) is some(found) {
@@ -157,6 +206,10 @@ pub fn save_note_list(folder: Path, survey: Survey, passage: Passage) -> Int {
   // An unfinished survey's span is only a part of the one that was asked for.
   proved require survey.is_finished()
 
+  claim never uses files except [hold, io.save_with]
+  claim before io.save_with(_, _, _) { hold(folder) returned _ }
+
+  hold_to_save(folder, passage.file_name)
   var count = 0
   path: Path = "{folder}/{passage.file_name}"
   io.save_with(path, add => count = note_list.write(survey, passage, part => {
