@@ -14,7 +14,11 @@ def open_piece(folder, table):
     os.mkdir(folder)
     with open(f"{folder}/table.json", "w") as file:
         json.dump(table, file)
+    return start(folder)
 
+
+def start(folder):
+    """Starts the program on this folder. Returns its process id and its terminal."""
     pid, terminal = pty.fork()
     if pid == 0:
         fcntl.ioctl(0, termios.TIOCSWINSZ, struct.pack("HHHH", 24, 100, 0, 0))
