@@ -454,7 +454,8 @@ test "whatever I do in the folder between saves, just my own versions are kept" 
   exit_code = run_while(keys.map(key => key[..]), () => {
     var kept = Map<Text, Text>(), named = List<Text>(), tempo = 120
     var on_disk: Text? = blank_text, programs_own = copy blank_text
-    for turn in turns {
+    for at, turn in turns[..] + [Turn { outside: :nothing, is_edited: false }] {
+      is_quitting = at == turns.size
       match turn.outside {
         :nothing | :touch => {}
         :write(is_valid) => on_disk = if is_valid { hand_edit } else { "" }
@@ -476,7 +477,7 @@ test "whatever I do in the folder between saves, just my own versions are kept" 
         if on_disk is some(text) { write_outside("table.json", text) }
       }
 
-      if turn.is_edited {
+      if turn.is_edited or (is_quitting and (on_disk is none or on_disk == "")) {
         if on_disk is some(text) and text != programs_own {
           var number = 1
           while kept.has("table-kept-{number}.json") { number += 1 }
@@ -484,7 +485,7 @@ test "whatever I do in the folder between saves, just my own versions are kept" 
           named.push("table-kept-{number}.json")
         }
 
-        tempo += 1
+        if turn.is_edited { tempo += 1 }
         programs_own = "{piece.table_text(blank_at(tempo))}\n"
         on_disk = programs_own
       }
@@ -492,10 +493,10 @@ test "whatever I do in the folder between saves, just my own versions are kept" 
       next_turn()
       expect Fs.files.get("set/table.json")?.utf8_lossy() == on_disk
       expect Map.of_pairs(kept_files()) == kept
+      if is_quitting { break }
       expect screen_text().contains(named.last() else "outside") == not named.is_empty()
     }
 
-    next_turn()
     expect Log.lines.size == named.size
     for at, name in named { expect Log.lines[at].contains(name) }
   })
