@@ -1,7 +1,9 @@
 # Notes
 
 ## Open questions about the spec
-None.
+- Is it all right that Alt-Esc acts as Esc? The ticket says that no key with Alt does, but a
+  terminal sends it as Esc twice, and the library that reads keys gives two presses of Esc. It can
+  close a question or a list, and changes nothing in the table.
 
 ## Rules that must always hold
 1. No more notes sound at once than the synthesizer has voices.
@@ -59,7 +61,7 @@ None.
   where it happens. A change that's worse is treated as one that doesn't help, so another shift or
   length may take its place.
 - Ticked suggestions that are both worse than the table as it is, and less good than one of them
-  alone, are refused as worse. "Less good" goes by a line's two figures, and not by priorities.
+  alone, are refused as worse.
 - "Still looking" goes once the list is complete, and the early `x` ticks nothing. "Still checking"
   stays until the next key, since a check may end before it could be read.
 - Taking one suggestion puts the cursor on its loop or note. Taking several leaves it where it is.

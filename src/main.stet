@@ -57,7 +57,7 @@ fn save_changes(folder: Path, edit state: State) {
   state.app.save_problem = none
 }
 
-// The last save. After it, there's no table on the screen to save again.
+// This is the last save, so it doesn't trust that an earlier one is still there.
 fn save_or_print(folder: Path, edit state: State) {
   claim if succeeds { state.saved == old state.app.editor.song } else { Console.print called }
   claim state.app.editor.song == old state.app.editor.song
@@ -155,7 +155,7 @@ fn run_on_screen(folder: Path, edit state: State) -> Ending {
 }
 
 fn run(folder: Path, starting_song: Song) -> Ending {
-  // A table is only read once the folder's lock was taken, and only saved once it has been read.
+  // A table is only loaded once the folder's lock was taken, and only saved after that.
   claim before TableFile.load(_, _) { piece.hold(folder) returned _ }
   claim before TableFile.save(_, _, _) { TableFile.load returned _ }
   claim never uses files except [
