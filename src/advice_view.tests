@@ -1,4 +1,5 @@
 import random
+import extra/term_ui as ui
 import ./helpers { loop_of, song_of, with_set }
 import ./model { Drawn }
 import ./sample
@@ -134,6 +135,19 @@ fn Screen.tick(edit self, lines: [Str]) {
 
 const lead_7 = "Shorten Lead row 7 E4, 4 → 2"
 const lead_16 = "Shorten Lead row 16 G4, 3 → 1"
+
+test "the cursor follows the selection, and stays there when the list closes" {
+  var screen = advised(sample.loops())
+  _ = screen.press(down.repeat(3))
+  expect ui.highlighted_text(screen.frame()).contains(lead_7)
+  _ = screen.press(escape)
+  screen.session.advance(500ms)
+  _ = screen.press("+")
+
+  var raised = sample.loops()
+  raised.loops[3].rows[6] = Note { pitch: 65, length: 4, priority: 7 }
+  expect screen.state.editor.song == raised
+}
 
 test "x ticks the selected line or unticks it, and the list is otherwise as it was" {
   var screen = advised(sample.loops())

@@ -9,6 +9,13 @@ test "the keys are listed, and do nothing until the list is closed" {
   expect screen.state.editor.song == sample.loops()
 }
 
+test "q or a second ? closes the list of keys, and the program goes on" {
+  var screen = Screen(sample.loops())
+  expect screen.press("?").contains("shift this loop")
+  expect not screen.press(each("q", "?")).contains("shift this loop")
+  expect not screen.session.has_quit() and screen.state.editor.song == sample.loops()
+}
+
 test "letters that are typed into a name aren't commands" {
   var screen = Screen(sample.loops())
   expect screen.press("r Größe Xq \r").contains("Größe Xq 16") and not screen.session.has_quit()

@@ -1,7 +1,38 @@
 import random
 import ./helpers { loop_of, song_of }
 import ./sample
-import ./screens { Screen, escape }
+import ./screens { Screen, backspace, delete, end_key, escape, home_key, page_down, page_up }
+import ./song { Note, Song }
+
+// In the sample, the cursor starts on the pitch of Bass row 1, an A1 of length 3 and priority 9.
+fn sample_after(keys: Str) -> Song {
+  var screen = Screen(sample.loops())
+  _ = screen.press(keys)
+  screen.state.editor.song
+}
+
+test "PgDn and PgUp move by four rows, and End and Home to the ends of the loop" {
+  var expected = sample.loops()
+  expected.loops[0].rows[4] = Note { pitch: 24, length: 3, priority: 9 }
+  expected.loops[0].rows[15] = Note { pitch: 26, length: 2, priority: 8 }
+  expected.loops[0].rows[12] = Note { pitch: 40, length: 2, priority: 8 }
+  expect sample_after("{page_down}c{end_key}d{home_key}{page_up}e") == expected
+}
+
+test "= and - nudge a pitch, and Backspace and Delete make a rest" {
+  (key, pitch) = each<(Str, song.Pitch?)>(("=", 34), ("-", 32), (backspace, none), (delete, none))
+  var expected = sample.loops()
+  expected.loops[0].rows[0] = pitch.map(nudged => Note { pitch: nudged, length: 3, priority: 9 })
+  expect sample_after(key) == expected
+}
+
+test "the cursor goes with its note when the loop is shifted" {
+  var expected = sample.loops()
+  bass = expected.loops[0].rows
+  expected.loops[0].rows = bass[1..] + [some(Note { pitch: 34, length: 3, priority: 9 })]
+  expect [6, 10, 14, 16].all(row => expected.loops[0].rows[row - 1] is not none)
+  expect sample_after("<+") == expected
+}
 
 // Returns every way in which a terminal sends a key with Alt: as Esc and the key, or as a sequence
 // that has the modifiers. Esc twice is left out, since that's read as two presses of Esc.

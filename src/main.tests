@@ -764,3 +764,30 @@ test "a piece whose folder is read-only can still be looked at" {
   Stdin.after(1s, "q")
   expect main() == 0 and Log.lines.is_empty()
 }
+
+test "an edit leaves a saved list as it was, and W lists fewer bars at the start of the span" {
+  exit_code = run_while(["w", "s", "", "", "", "\r", "W", "q"], sample_text, () => {
+    next_turn()
+    list = io.read_text("set/notes.csv")
+    notes = list.lines().size - 1
+    expect notes == 79_841 and notes - list.count(",whole\n") == 16
+
+    for _ in 0..4 { next_turn() }
+    expect screen_text().contains("Shift Bass 3 steps later")
+      and not screen_text().contains("(tried")
+    for _ in 0..2 { next_turn() }
+    expect screen_text().contains("Saved 155 notes, from bar 1.1.1 to 8.4.4, in notes-bar-1.csv.")
+    next_turn()
+    expect Terminal.mode is :normal and io.read_text("set/notes.csv") == list
+  })
+
+  expect exit_code == 0
+  expect load_table() == sample.loops().with_loop(0, sample.loops().loops[0].shifted(3))
+}
+
+test "a file in place of the folder is left alone" {
+  run_as_written()
+  Fs.write_file("set", "shopping list")
+  expect main() == 1 and logged("can't make the folder") == 1
+  expect Fs.files["set"] == "shopping list"
+}
