@@ -791,3 +791,21 @@ test "a file in place of the folder is left alone" {
   expect main() == 1 and logged("can't make the folder") == 1
   expect Fs.files["set"] == "shopping list"
 }
+
+test "at the end, each thing that went wrong is said once, and the gravest comes last" {
+  does_table_fail = each(true, false)
+  exit_code = run_while(["T", "wq"], () => {
+    write_outside("table.json", hand_edit)
+    next_turn()
+    Fs.denied = if does_table_fail {
+      ["set/notes.csv", "set/table.json"]
+    } else {
+      ["set/notes.csv"]
+    }
+  })
+
+  (list, kept) = ("can't save the note list", "table-kept-1.json")
+  expected: List<Str> = if does_table_fail { [list, kept, "printed above"] } else { [kept, list] }
+  expect exit_code == 1 and Log.lines.size == expected.size
+  for at, words in expected { expect Log.lines[at].contains(words) }
+}
