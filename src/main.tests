@@ -1,117 +1,71 @@
-// These tests run the real main on a fake terminal. Time is simulated, so waiting takes no time.
+// These tests run the real main on the fake machine of main.fakes.
 import file_details
 import json
 import sim
-import sockets { FakeSignals }
-import system { FakeDisk, FakeEnv, FakeLog, FakeStdin, FakeStdout }
-import tasks
-import unix { FakeTerminal }
-import extra/tui
-import ./helpers { loop_of, song_of, with_loop_added, with_set }
+import ./helpers { loop_of, song_of, with_set }
 import ./screens { Screen, down }
 import ./song { Note }
 
-with Env = FakeEnv { vars: Map(), arguments: ["set", "--blank"] },
-  Fs, Disk, FileInfo, FileControl = FakeDisk.new(),
-  Locks = HeldLocks.new(),
-  Log = FakeLog.new(),
-  Signals = FakeSignals.new(),
-  Stdin = FakeStdin { input: [], stays_open: true },
-  Stdout, Console = FakeStdout.new(),
-  Terminal = FakeTerminal.new()
-
-fn load_table() -> Song? {
-  var file = TableFile.new()
-  file.load("set")
-}
-
-fn save_table(song: Song) { io.save("set/table.json", piece.table_text(song)) }
-
-fn first_saved_pitch() -> song.Pitch? { (try load_table()).loops[0].rows[0]?.pitch }
+with main
 
 test "q saves and quits, the terminal is put back, and the next run carries on" {
-  // If the q were lost, the program would rightly keep running.
-  run_as_written()
-  Stdin.after(1s, "bq")
-  expect main() == 0 and Terminal.mode is :normal and first_saved_pitch() == 71
-  Stdin.after(1s, "+q")
-  expect main() == 0 and first_saved_pitch() == 72
+  expect run_program(["bq"]) == 0 and Terminal.mode is :normal and first_saved_pitch() == 71
+  expect run_program(["+q"]) == 0 and first_saved_pitch() == 72
 }
 
 test "the set is saved in bars, and the next run lists just its notes" {
-  run_as_written()
-  Stdin.after(1s, "c{"T".repeat(13)}m45:00\rTq")
-  expect main() == 0 and io.read_text("set/table.json").contains(`"set_bars": 1497`)
-  Stdin.after(1s, "wq")
-  expect main() == 0 and Stdout.out.contains("1,497 bars (44:41)")
+  expect run_program(["c{"T".repeat(13)}m45:00\rTq"]) == 0
+    and io.read_text("set/table.json").contains(`"set_bars": 1497`)
+  expect run_program(["wq"]) == 0 and Stdout.out.contains("1,497 bars (44:41)")
   expect io.read_text("set/notes.csv").lines().size == 1 + 1497
 }
 
 test "suggestions that are taken together are saved, and ticks aren't" {
-  run_as_written()
-  io.make_folders("set")
   song = with_set(sample.loops(), 1350)
-  save_table(song)
+  write_table(song)
 
   // The fourth line shortens a note of the Lead, and the sixth shifts the Arp.
   ticking = "{down.repeat(3)}x{down.repeat(2)}x"
   for keys in ["{ticking}q", "{ticking}\rq"] {
     expect load_table() == song
-    Stdin.after(1s, "s")
-    Stdin.after(5s, keys)
-    expect main() == 0
+    expect run_program(["s", keys], gap: 4s) == 0
   }
 
   var taken = song.with_loop(2, song.loops[2].shifted(-1))
   taken.loops[3].rows[6] = Note { pitch: 64, length: 2, priority: 7 }
   expect load_table() == taken
-  Stdin.after(1s, "q")
-  expect main() == 0 and Stdout.out.contains("1 note is cut in the set, losing 1 step.")
+  expect run_program(["q"]) == 0 and Stdout.out.contains("1 note is cut in the set, losing 1 step.")
 }
 
 test "Ctrl-C isn't a success, but it saves" {
-  run_as_written()
-  Stdin.after(1s, "d\x03")
-  expect main() == 130 and first_saved_pitch() == 62
+  expect run_program(["d\x03"]) == 130 and first_saved_pitch() == 62
 }
 
 test "after SIGTERM, the table is saved and the terminal is put back" {
-  run_as_written()  // If the signal were lost, the program would rightly keep running.
-  Stdin.after(900ms, "e")
-  Signals.after(1s, :term)
-  _ = main()
+  Signals.after(1200ms, :term)
+  _ = run_program(["e"])
   expect Terminal.mode is :normal and Signals.exit_signal == :term and first_saved_pitch() == 64
 }
 
 test "a table that can't be saved is printed at the end" {
-  run_as_written()
   Fs.free_bytes = 0
-  Stdin.after(1s, "b")
-  Stdin.after(2s, "q")
-  expect main() == 1
+  expect run_program(["b", "q"]) == 1
   expect Stdout.out.contains("Not saved") and Stdout.out.contains(`"pitch": 71`)
 }
 
 test "edits that never pause are saved every half second all the same" {
-  run_as_written()
-  Stdin.after(1s, "c")
-  for count in 1..=20 { Stdin.after(1s + 100ms * count, "+") }
-  Stdin.after(4s, "q")
-  _ = tasks.all(main, () => {
+  turns: List<Str> = ["c"] + List.filled(20, "+") + ["q"]
+  _ = run_program(turns, gap: 100ms, act_from: 2650ms, act: () => {
     // By then, pitch 70 was typed over half a second ago.
-    _ = tasks.sleep(2550ms)
     expect first_saved_pitch() is some(pitch) and pitch >= 70
   })
 }
 
 test "a failed save is tried again with no further edit" {
-  run_as_written()
   room = Fs.free_bytes
   Fs.free_bytes = 0
-  Stdin.after(1s, "b")
-  Stdin.after(4s, "q")
-  _ = tasks.all(main, () => {
-    _ = tasks.sleep(2s)
+  _ = run_program(["b", "", "", "q"], () => {
+    next_turn()
     expect Stdout.out.contains("Not saved")
     Fs.free_bytes = room
     _ = tasks.sleep(600ms)
@@ -120,13 +74,10 @@ test "a failed save is tried again with no further edit" {
 }
 
 test "a power cut during a save leaves the old table or the new one" {
-  run_as_written()
-  Stdin.after(1s, "cq")
-  expect main() == 0
+  expect run_program(["cq"]) == 0
 
   Disk.power_loss_after = each(0..12)
-  Stdin.after(1s, "dq")
-  is_saved = main() == 0
+  is_saved = run_program(["dq"]) == 0
   Disk.restart(each(0..4))
   expect first_saved_pitch() == 62 or (not is_saved and first_saved_pitch() == 60)
 }
@@ -147,18 +98,13 @@ test "after a save fails at any point, the next one puts the file right, even af
 }
 
 test "w saves the note list, even if the program ends at once" {
-  run_as_written()
-  Stdin.after(1s, "cW")
-  Stdin.after(2s, "dwq")
-  expect main() == 0 and Stdout.out.contains("notes-bar-1.csv")
+  expect run_program(["cW", "dwq"]) == 0 and Stdout.out.contains("notes-bar-1.csv")
   expect io.read_text("set/notes-bar-1.csv").contains(",C4,")
   expect io.read_text("set/notes.csv").contains("0:00.000,0,250,1,1,1,Loop 1,1,D4,62,5,1,2,2,whole")
 }
 
 test "W saves the bars around the playhead, and says what it saved" {
-  run_as_written()
-  io.make_folders("set")
-  save_table(song_of(6, [loop_of("a", 32, [(0, 1, 1)]), loop_of("b", 25, [])]))
+  write_table(song_of(6, [loop_of("a", 32, [(0, 1, 1)]), loop_of("b", 25, [])]))
   saved = load_table() else panic("it was saved")
   var state = State { app: App.new(saved), saved }
   state.app.ask_for_list(:around(19 * 16))
@@ -166,26 +112,22 @@ test "W saves the bars around the playhead, and says what it saved" {
   expect state.app.notice == :news("Saved 8 notes, from bar 12.1.1 to 27.4.4, in notes-bar-20.csv.")
 
   io.remove("set/notes-bar-20.csv")
-  Stdin.after(1s, "j20\rWq")
-  expect main() == 0
+  expect run_program(["j20\rWq"]) == 0
   expect io.read_text("set/notes-bar-20.csv").lines()[1..].map(line => line.cut(',').0) == [
     "0:24.000", "0:28.000", "0:32.000", "0:36.000", "0:40.000", "0:44.000", "0:48.000", "0:52.000",
   ]
 }
 
 test "a list that's asked for during a long check is whole, even if the program ends first" {
-  run_as_written()
-
   // Otherwise a fake call takes longer than the check's 1 ms timer, and the keys come after it.
   sim.set_max_delay(0ms)
 
   // The cycle has 99,221 steps, which take several slices to check, and a note on the last.
   loops = [loop_of("a", 313, []), loop_of("b", 317, [(316, 1, 1)])]
-  io.make_folders("set")
-  save_table(song_of(64, loops))
+  write_table(song_of(64, loops))
   (keys, exit_code) = each(("wq", 0), ("w\x03", 130))
   Stdin.input = copy keys.bytes
-  expect main() == u8(exit_code)
+  expect run_program([]) == u8(exit_code)
   expect Stdout.out.contains("Checking…") and not Stdout.out.contains("Checked the whole")
 
   lines = io.read_text("set/notes.csv").lines().map(line => Text(line))
@@ -193,29 +135,21 @@ test "a list that's asked for during a long check is whole, even if the program 
 }
 
 test "a note list that can't be saved is reported, and the next one is tried" {
-  run_as_written()
   Fs.denied = ["set/notes.csv"]
-  Stdin.after(1s, "cw")
-  Stdin.after(2s, "W")
-  Stdin.after(3s, "wq")
-  expect main() == 1 and Stdout.out.contains("The note list wasn't saved")
+  expect run_program(["cw", "W", "wq"]) == 1 and Stdout.out.contains("The note list wasn't saved")
   expect Stdout.out.contains("notes-bar-1.csv") and first_saved_pitch() == 60
   expect Log.lines.any(line => line.contains("can't save the note list"))
 }
 
 test "a note list that fails while I'm typing is still reported" {
-  run_as_written()
   Fs.denied = ["set/notes.csv"]
-  Stdin.after(1s, "cw")
-  Stdin.after(1100ms, "q")
-  expect main() == 1 and Log.lines.any(line => line.contains("set/notes.csv"))
+  expect run_program(["cw", "q"], gap: 100ms) == 1
+  expect Log.lines.any(line => line.contains("set/notes.csv"))
 }
 
 test "a note list that fails doesn't take the next one with it" {
-  run_as_written()
   Fs.denied = ["set/notes.csv"]
-  Stdin.after(1s, "cwWq")
-  expect main() == 1 and io.exists("set/notes-bar-1.csv")
+  expect run_program(["cwWq"]) == 1 and io.exists("set/notes-bar-1.csv")
 }
 
 test "the warning about a note list stays until that list is saved" {
@@ -238,27 +172,25 @@ test "each list that's asked for is saved, or else it's named at the end" (
   is_denied: [Bool; 2],
   does_table_fail: Bool,
 ) {
-  run_as_written()
   files = ["set/notes.csv", "set/notes-bar-1.csv"]
   for at, file in files {
     if is_denied[at] { Fs.denied.push(file) }
   }
 
-  var time = 1s
+  var turns = List<Text>(), turn = ""
   for (key, is_followed_by_pause) in keys {
-    Stdin.after(time, match key {
+    turn += match key {
       :whole => "w"
       :passage => "W"
       :note => "c"
       :move => "l"
-    })
+    }
 
-    if is_followed_by_pause { time += 200ms }
+    if is_followed_by_pause { turns.push(replace(edit turn, "")) }
   }
 
-  Stdin.after(time, "q")
-  (exit_code, _) = tasks.all(main, () => {
-    _ = tasks.sleep(300ms)
+  turns.push(turn + "q")
+  exit_code = run_program(turns.map(typed => typed[..]), gap: 200ms, act_from: 300ms, act: () => {
     if does_table_fail { Fs.denied.push("set/table.json") }
   })
 
@@ -273,7 +205,6 @@ test "each list that's asked for is saved, or else it's named at the end" (
 }
 
 test "a file that isn't a valid table is left alone" {
-  run_as_written()
   contents = each(
     "shopping list",
     `{"loops":[]}`,
@@ -286,7 +217,7 @@ test "a file that isn't a valid table is left alone" {
     `{"swing":3,"loops":[{"name":"a","rows":[null]}]}`,
   )
   Fs.files["set/table.json"] = copy contents.bytes
-  expect main() == 1 and Fs.files["set/table.json"] == contents
+  expect run_program([]) == 1 and Fs.files["set/table.json"] == contents
   expect Log.lines.any(line => line.contains("can't read table.json"))
 }
 
@@ -302,18 +233,16 @@ test "a table from before there were sets has none, and is saved as it was" {
 }
 
 test "a table that's there but can't be opened isn't replaced by a new one" {
-  run_as_written()
-  Stdin.after(1s, "bq")
-  expect main() == 0
+  expect run_program(["bq"]) == 0
 
   Fs.denied = ["set/table.json"]
-  Stdin.after(1s, "cq")
-  expect main() == 1 and Log.lines.any(line => line.contains("can't read table.json"))
+  expect run_program(["cq"]) == 1 and Log.lines.any(line => line.contains("can't read table.json"))
   Fs.denied = []
   expect first_saved_pitch() == 71
 }
 
 test "it says so if there's no terminal" {
+  // This calls main itself, so that stet also tries it with faults, which `run_program` turns off.
   Terminal.attached = false
   expect main() == 1 and Log.lines.any(line => line.contains("can't use the terminal"))
   expect load_table() is none
@@ -331,46 +260,9 @@ test "if the terminal fails, the last edit is saved, even if it's an undo of all
   expect load_table() == sample.blank()
 }
 
-fn screen_text() -> Text {
-  var pane = tui.Pane.new(80, 24, 0)
-  _ = pane.push(Stdout.out)
-  pane.frame(0).text()
-}
-
-fn write_outside(name: Str, contents: Str) { Fs.write_file("set/{name}", contents.bytes) }
-
-// Returns the name and the contents of each kept file, in order of name.
-fn kept_files() -> List<(Text, Text)> {
-  io.list_names("set")
-    .filter(name => name.starts_with("table-kept"))
-    .map(name => (name, Fs.files["set/{name}"].utf8_lossy()))
-}
-
-fn logged(text: Str) -> Int { Log.lines.count(line => line.contains(text)) }
-
-fn blank_at(tempo: song.Tempo) -> Song { Song { ..sample.blank(), tempo } }
-
-const blank_text = piece.table_text(sample.blank())
-const hand_edit = piece.table_text(with_loop_added(sample.blank(), loop_of("Mine", 3, [])))
-
-// Runs the program on a saved piece, and returns its exit code. `act` begins once the piece is
-// open. The first of `turns` is typed just after that, and the others follow a second apart.
-fn run_while<E>(turns: [Str], table: Str = blank_text, act: concurrent fn() fails E) -> u8 {
-  run_as_written()
-  write_outside("table.json", table)
-  for at, keys in turns { Stdin.after(1100ms + 1s * at, keys) }
-  (exit_code, _) = tasks.all(main, () => {
-    next_turn()
-    act()
-  })
-
-  exit_code
-}
-
-fn next_turn() { _ = tasks.sleep(1s) }
-
 test "a loop that I add by hand is kept, once, and I'm told where" {
-  exit_code = run_while(["T", screens.down, "Tq"], () => {
+  write_table(sample.blank())
+  exit_code = run_program(["T", screens.down, "Tq"], () => {
     write_outside("table.json", hand_edit)
     for _ in 0..2 {
       next_turn()
@@ -389,7 +281,8 @@ test "the last save keeps even half a table, under the lowest free name" {
   write_outside("table-kept-3.json", "three")
   (keys, expected_code) = each(("Tq", 0), ("T\x03", 130), ("T", 130))
   if keys == "T" { Signals.after(1200ms, each(:term, :hup, :int)) }
-  exit_code = run_while([keys], () => write_outside("table.json", `{ half done`))
+  write_table(sample.blank())
+  exit_code = run_program([keys], () => write_outside("table.json", `{ half done`))
   expect kept_files() == [
     ("table-kept-1.json", "one"),
     ("table-kept-2.json", `{ half done`),
@@ -401,10 +294,7 @@ test "the last save keeps even half a table, under the lowest free name" {
 }
 
 test "a table that appears in a new piece before its first save is kept" {
-  run_as_written()
-  Stdin.after(2s, "q")
-  _ = tasks.all(main, () => {
-    _ = tasks.sleep(300ms)
+  _ = run_program(["", "q"], act_from: 300ms, act: () => {
     expect not Fs.files.has("set/table.json")
     write_outside("table.json", hand_edit)
   })
@@ -413,13 +303,15 @@ test "a table that appears in a new piece before its first save is kept" {
 }
 
 test "with nothing to save, my hand edit stays where it is" {
-  exit_code = run_while(["w", "q"], () => write_outside("table.json", hand_edit))
+  write_table(sample.blank())
+  exit_code = run_program(["w", "q"], () => write_outside("table.json", hand_edit))
   expect exit_code == 0 and Fs.files["set/table.json"] == hand_edit
   expect kept_files().is_empty() and Log.lines.is_empty()
 }
 
 test "the same bytes, or a missing file, need no keeping" {
-  exit_code = run_while(["T", "q"], () => {
+  write_table(sample.blank())
+  exit_code = run_program(["T", "q"], () => {
     io.remove("set/table.json")
     if each(true, false) { write_outside("table.json", blank_text) }
     next_turn()
@@ -430,7 +322,8 @@ test "the same bytes, or a missing file, need no keeping" {
 }
 
 test "a hand edit that can't be read or kept is left alone, and the save fails" {
-  exit_code = run_while(["T", "q"], () => {
+  write_table(sample.blank())
+  exit_code = run_program(["T", "q"], () => {
     write_outside("table.json", hand_edit)
     match each(0..3) {
       0 => Fs.denied = ["set/table.json"]
@@ -451,7 +344,8 @@ type Turn { outside: Outside, is_edited: Bool }
 
 test "whatever I do in the folder between saves, just my own versions are kept" (turns: [Turn; 8]) {
   keys = turns.map(turn => if turn.is_edited { "T" } else { "l" }) + ["q"]
-  exit_code = run_while(keys.map(key => key[..]), () => {
+  write_table(sample.blank())
+  exit_code = run_program(keys.map(key => key[..]), () => {
     var kept = Map<Text, Text>(), named = List<Text>(), tempo = 120
     var on_disk: Text? = blank_text, programs_own = copy blank_text
     for at, turn in turns[..] + [Turn { outside: :nothing, is_edited: false }] {
@@ -513,7 +407,8 @@ test "wherever a save fails, the next keeps a hand edit once, and nothing of its
 
   // The second edit comes before the save is tried again, or long after.
   Stdin.after(each(1700ms, 2900ms), "T")
-  exit_code = run_while(["T", "", "q"], () => {
+  write_table(sample.blank())
+  exit_code = run_program(["T", "", "q"], () => {
     if is_changed { write_outside("table.json", hand_edit) }
     Fs.failing_calls = [failing_call]
     next_turn()
@@ -527,7 +422,8 @@ test "wherever a save fails, the next keeps a hand edit once, and nothing of its
 }
 
 test "a hand edit survives a power cut at any point of a save, or of one that's tried again" {
-  exit_code = run_while(["T", "q"], () => {
+  write_table(sample.blank())
+  exit_code = run_program(["T", "q"], () => {
     io.save("set/table.json", hand_edit)
     io.sync_parent("set")
     Fs.failing_changes = [each(0..8)]
@@ -542,7 +438,8 @@ test "a hand edit survives a power cut at any point of a save, or of one that's 
 
 test "a kept file is named even if the table isn't saved, and is made again if I remove it" {
   is_removed = each(true, false)
-  exit_code = run_while(["T", "", "", "q"], () => {
+  write_table(sample.blank())
+  exit_code = run_program(["T", "", "", "q"], () => {
     write_outside("table.json", "short")
     Fs.max_file_size = 10
     next_turn()
@@ -558,7 +455,8 @@ test "a kept file is named even if the table isn't saved, and is made again if I
 
 test "a save follows a link, unless that would replace a kept file" {
   is_kept = each(true, false)
-  exit_code = run_while(["T", "q"], () => {
+  write_table(sample.blank())
+  exit_code = run_program(["T", "q"], () => {
     target: Path = if is_kept { "table-kept-1.json" } else { "live.json" }
     io.rename("set/table.json", "set/{target.display()}")
     file_details.make_symlink(target, "set/table.json")
@@ -572,7 +470,8 @@ test "a save follows a link, unless that would replace a kept file" {
 }
 
 test "a pipe in place of table.json fails the save, and isn't waited for" {
-  exit_code = run_while(["T", "q"], () => {
+  write_table(sample.blank())
+  exit_code = run_program(["T", "q"], () => {
     io.remove("set/table.json")
     file_details.make_pipe("set/table.json", 0o644)
   })
@@ -585,32 +484,13 @@ test "a signal in the middle of a save keeps a hand edit once, and nothing else"
 
   // The save begins half a second after the key, and takes about 15 ms on the fake disk.
   Signals.after(1600ms + 1ms * each(0..30), :term)
-  _ = run_while(["T"], () => {
+  write_table(sample.blank())
+  _ = run_program(["T"], () => {
     if is_changed { write_outside("table.json", hand_edit) }
   })
 
   expect load_table() == blank_at(121) and Log.lines.size == kept_files().size
   expect kept_files() == if is_changed { [("table-kept-1.json", hand_edit)] } else { [] }
-}
-
-const sample_text = piece.table_text(sample.loops())
-
-// Opens the saved sample, types these keys half a second apart, and returns the screen that's there
-// before `q`.
-fn screen_after(turns: [Str]) -> Text {
-  run_as_written()
-  write_outside("table.json", sample_text)
-  for at, keys in turns { Stdin.after(1s + 500ms * at, keys) }
-  end = 1s + 500ms * turns.size
-  Stdin.after(end + 500ms, screens.escape)
-  Stdin.after(end + 1s, "q")
-  (exit_code, text) = tasks.all(main, () => {
-    _ = tasks.sleep(end)
-    screen_text()
-  })
-
-  expect exit_code == 0
-  text
 }
 
 test "a key with Alt closes nothing, and leaves the table as it was" {
@@ -625,18 +505,27 @@ test "a key with Alt closes nothing, and leaves the table as it was" {
     ("", "\x1b\x03", "Voices at"),
   )
 
-  expect screen_after([opening, alt_key]).contains(still_shown)
-  expect Fs.files["set/table.json"] == sample_text
+  write_table(sample.loops())
+  exit_code = run_program([opening, alt_key, screens.escape, "q"], () => {
+    for _ in 0..2 { next_turn() }
+    expect screen_text().contains(still_shown)
+  })
+
+  expect exit_code == 0 and Fs.files["set/table.json"] == piece.table_text(sample.loops())
 }
 
 test "a key that comes half a second after Esc is a plain one" {
-  expect screen_after([screens.escape, "b"]).contains("B1") and first_saved_pitch() == 35
+  write_table(sample.loops())
+  exit_code = run_program([screens.escape, "b", "q"], gap: 500ms, act_from: 2s, act: () => {
+    expect screen_text().contains("B1")
+  })
+
+  expect exit_code == 0 and first_saved_pitch() == 35
 }
 
-fn sample_at(tempo: song.Tempo) -> Song { Song { ..sample.loops(), tempo } }
-
 test "q brings back a table.json that I deleted after the last save" {
-  exit_code = run_while(["T", "q"], sample_text, () => {
+  write_table(sample.loops())
+  exit_code = run_program(["T", "q"], () => {
     next_turn()
     expect load_table() == sample_at(121)
     io.remove("set/table.json")
@@ -645,14 +534,16 @@ test "q brings back a table.json that I deleted after the last save" {
   expect exit_code == 0 and load_table() == sample_at(121) and kept_files().is_empty()
 }
 
-test "so does SIGTERM, with no edit" {
+test "SIGTERM brings back a table.json that I deleted, even with no edit" {
   Signals.after(2s, :term)
-  _ = run_while([], sample_text, () => io.remove("set/table.json"))
+  write_table(sample.loops())
+  _ = run_program([], () => io.remove("set/table.json"))
   expect Signals.exit_signal == :term and load_table() == sample.loops() and kept_files().is_empty()
 }
 
 test "if I deleted the whole folder, q prints the table" {
-  exit_code = run_while(["T", "q"], sample_text, () => {
+  write_table(sample.loops())
+  exit_code = run_program(["T", "q"], () => {
     next_turn()
     io.remove_tree("set")
   })
@@ -662,14 +553,16 @@ test "if I deleted the whole folder, q prints the table" {
 }
 
 test "q keeps a table.json that was cut short, and saves the table in its place" {
-  exit_code = run_while(["q"], sample_text, () => write_outside("table.json", `{`))
+  write_table(sample.loops())
+  exit_code = run_program(["q"], () => write_outside("table.json", `{`))
   expect exit_code == 0 and load_table() == sample.loops()
   expect kept_files() == [("table-kept-1.json", `{`)] and logged("table-kept-1.json") == 1
 }
 
 test "q leaves the sample at another tempo where I wrote it" {
   slower = piece.table_text(sample_at(90))
-  exit_code = run_while(["q"], sample_text, () => write_outside("table.json", slower))
+  write_table(sample.loops())
+  exit_code = run_program(["q"], () => write_outside("table.json", slower))
   expect exit_code == 0 and Fs.files["set/table.json"] == slower and kept_files().is_empty()
 }
 
@@ -722,7 +615,8 @@ test "whatever became of table.json, and however I quit, my table is saved or pr
   (key, signal) =
     each(("q", none), ("\x03", none), ("", some(each(unix.SignalKind.term, :hup, :int, :quit))))
   if signal is some(kind) { Signals.after(2200ms, kind) }
-  exit_code = run_while([earlier, later + key], () => {
+  write_table(sample.blank())
+  exit_code = run_program([earlier, later + key], () => {
     next_turn()
     found = mishap.happen()
     next_turn()
@@ -741,32 +635,34 @@ test "whatever became of table.json, and however I quit, my table is saved or pr
 }
 
 test "a list that I ask for just before q is saved, even if the table can't be" {
-  exit_code = run_while(["wq"], () => Fs.denied = ["set/table.json"])
+  write_table(sample.blank())
+  exit_code = run_program(["wq"], () => Fs.denied = ["set/table.json"])
   expect exit_code == 1 and logged("printed above") == 1 and io.exists("set/notes.csv")
 }
 
 test "a length is ended by Ctrl-Z, or by a pause in which nothing is drawn" {
   (keys, pause, length) = each(("4", 1900ms, 42), ("4", 2100ms, 2), ("4\x1a", 500ms, 2))
   Stdin.after(1100ms + pause, "2q")
-  exit_code = run_while([screens.right + keys], sample_text, () => {})
+  write_table(sample.loops())
+  exit_code = run_program([screens.right + keys])
   expect exit_code == 0 and load_table()?.loops[0].rows[0]?.length == length
 }
 
 test "a list that can't be saved because the folder is gone is named" {
-  exit_code = run_while(["w", "q"], () => io.remove_tree("set"))
+  write_table(sample.blank())
+  exit_code = run_program(["w", "q"], () => io.remove_tree("set"))
   expect exit_code == 1 and logged("set/notes.csv") == 1 and logged("printed above") == 1
 }
 
 test "a piece whose folder is read-only can still be looked at" {
-  run_as_written()
-  write_outside("table.json", blank_text)
+  write_table(sample.blank())
   file_details.chmod("set", 0o555)
-  Stdin.after(1s, "q")
-  expect main() == 0 and Log.lines.is_empty()
+  expect run_program(["q"]) == 0 and Log.lines.is_empty()
 }
 
 test "an edit leaves a saved list as it was, and W lists fewer bars at the start of the span" {
-  exit_code = run_while(["w", "s", "", "", "", "\r", "W", "q"], sample_text, () => {
+  write_table(sample.loops())
+  exit_code = run_program(["w", "s", "", "", "", "\r", "W", "q"], () => {
     next_turn()
     list = io.read_text("set/notes.csv")
     notes = list.lines().size - 1
@@ -786,15 +682,15 @@ test "an edit leaves a saved list as it was, and W lists fewer bars at the start
 }
 
 test "a file in place of the folder is left alone" {
-  run_as_written()
   Fs.write_file("set", "shopping list")
-  expect main() == 1 and logged("can't make the folder") == 1
+  expect run_program([]) == 1 and logged("can't make the folder") == 1
   expect Fs.files["set"] == "shopping list"
 }
 
 test "at the end, each thing that went wrong is said once, and the gravest comes last" {
   does_table_fail = each(true, false)
-  exit_code = run_while(["T", "wq"], () => {
+  write_table(sample.blank())
+  exit_code = run_program(["T", "wq"], () => {
     write_outside("table.json", hand_edit)
     next_turn()
     Fs.denied = if does_table_fail {

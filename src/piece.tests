@@ -1,14 +1,12 @@
 // These tests run whole copies of the program on one simulated machine.
 import random
-import extra/tui
 import server/scenarios { HostProcess, becomes_true, read_file, start_command, wait, write_file }
 import ./main
 import ./sample
+import ./screens
 
 fn screen_of(program: HostProcess) -> Text {
-  var pane = tui.Pane.new(80, 24, 0)
-  _ = pane.push(program.terminal_output().bytes)
-  pane.frame(0).text()
+  screens.text_drawn_by(program.terminal_output().bytes)
 }
 
 // Types the keys, and waits for the screen to show the text.

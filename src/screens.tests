@@ -1,4 +1,4 @@
-// Runs the view with no terminal.
+// Runs the view with no terminal, and reads what a whole program has drawn.
 import extra/term_ui as ui
 import extra/tui { Frame }
 import ./app { App }
@@ -42,4 +42,11 @@ pub fn Screen.settle(edit self) -> Text {
   }
 
   @frame().text()
+}
+
+// Returns the text on a terminal of 80 by 24, once a program has written this to it.
+pub fn text_drawn_by(output: [u8]) -> Text {
+  var pane = tui.Pane.new(80, 24, 0)
+  _ = pane.push(output)
+  pane.frame(0).text()
 }
