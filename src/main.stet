@@ -2,7 +2,7 @@
 //
 // A pattern table for loops that share a synthesizer's voices. The table is saved in FOLDER as it
 // changes.
-part main/ending, main/lists
+part main/ending, main/lists, main/saving
 
 import cli
 import io
@@ -31,7 +31,6 @@ Options is cli.Cli { folder as "FOLDER" }
 
 // How long the program has to finish after a signal such as SIGTERM.
 const time_to_stop = 5s
-const save_interval = 500ms
 
 type Failure { message: LogLine }
 
@@ -40,40 +39,6 @@ type State {
   saved: Song?,  // The table that was last loaded or saved.
   file: TableFile = TableFile.new(),
   why_printed: LogLine? = none,  // Why the last save failed, if the table had to be printed.
-}
-
-fn save_changes(folder: Path, edit state: State) {
-  // It's only taken as saved if a save of this very table has worked, now or before.
-  claim if succeeds {
-    state.saved == state.app.editor.song
-      and (old state.saved == state.saved
-        or TableFile.save(_, folder, state.app.editor.song) returned _)
-  }
-
-  claim if fails { state.saved is none }
-  claim state.app.editor.song == old state.app.editor.song
-
-  if state.saved != state.app.editor.song {
-    // A save that fails may still have replaced the file, so nothing is known until it's done.
-    state.saved = none
-    state.file.save(folder, state.app.editor.song)
-    state.saved = state.app.editor.song
-  }
-
-  state.app.save_problem = none
-}
-
-fn save_or_warn(folder: Path, edit state: State) {
-  claim state.saved == state.app.editor.song or state.app.save_problem is not none
-
-  save_changes(folder, edit state) catch e { state.app.save_problem = "{e}" }
-  state.app.latest_kept = state.file.kept.last()
-}
-
-fn autosave(folder: Path, edit state: State) {
-  if state.saved != state.app.editor.song and ui.every("save", save_interval) {
-    save_or_warn(folder, edit state)
-  }
 }
 
 // Takes over the terminal, runs the view until it ends, and then puts the terminal back.

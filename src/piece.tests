@@ -1,9 +1,22 @@
-// These tests run whole copies of the program on one simulated machine.
 import random
 import server/scenarios { HostProcess, becomes_true, read_file, start_command, wait, write_file }
+import ./helpers { with_set }
 import ./main
 import ./sample
 import ./screens
+
+test "any table reads back as it was saved" (written: Song) {
+  expect json.decode_saved<Song>(table_text(written)) == written
+}
+
+test "a table from before there were sets has none, and is saved as it was" {
+  old_table = `{"tempo":90,"voices":2,"loops":[{"name":"a","rows":[null]}]}`
+  song = json.decode_saved<Song>(old_table)
+  expect song.set_bars is none and json.encode(song) == old_table
+  expect table_text(with_set(song, 62_500)).contains(`"set_bars": 62500`)
+}
+
+// The other tests run whole copies of the program on one simulated machine, to try the locks.
 
 fn screen_of(program: HostProcess) -> Text {
   screens.text_drawn_by(program.terminal_output().bytes)
