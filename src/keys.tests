@@ -1,5 +1,7 @@
 import random
 import ./helpers { loop_of, song_of }
+import ./main { first_saved_pitch, load_table, next_turn, run_program, screen_text, write_table }
+import ./piece
 import ./sample
 import ./screens { Screen, backspace, delete, end_key, escape, home_key, page_down, page_up }
 import ./song { Note, Song }
@@ -86,6 +88,36 @@ test "in a question, a key with Alt changes nothing but the answer" {
   }
 }
 
+test "a key with Alt closes nothing, and leaves the table as it was" with main {
+  (opening, alt_key, still_shown) = each(
+    ("rKick drum", "\x1b\x7f", "New name for this loop"),
+    ("m", "\x1bb", "Length of the set"),
+    ("?", "\x1bd", "shift this loop earlier or later"),
+    ("s", "\x1b\r", "Suggestions"),
+    ("", "\x1bb", "Voices at"),
+    ("", "\x1b\x7f", "Voices at"),
+    ("", "\x1bX", "Voices at"),
+    ("", "\x1b\x03", "Voices at"),
+  )
+
+  write_table(sample.loops())
+  exit_code = run_program([opening, alt_key, escape, "q"], () => {
+    for _ in 0..2 { next_turn() }
+    expect screen_text().contains(still_shown)
+  })
+
+  expect exit_code == 0 and Fs.files["set/table.json"] == piece.table_text(sample.loops())
+}
+
+test "a key that comes half a second after Esc is a plain one" with main {
+  write_table(sample.loops())
+  exit_code = run_program([escape, "b", "q"], gap: 500ms, act_from: 2s, act: () => {
+    expect screen_text().contains("B1")
+  })
+
+  expect exit_code == 0 and first_saved_pitch() == 35
+}
+
 const too_long = "Lengths go from 1 to 999 steps."
 
 // The cursor is on the length of Bass row 1, which is 3.
@@ -110,6 +142,15 @@ test "a digit that comes three seconds later starts a new length" {
   screen.session.advance(3s)
   _ = screen.press("2")
   expect screen.length() == 2
+}
+
+// A Screen takes no key after Ctrl-Z, so this runs the whole program.
+test "a length is ended by Ctrl-Z, or by a pause in which nothing is drawn" with main {
+  (keys, pause, length) = each(("4", 1900ms, 42), ("4", 2100ms, 2), ("4\x1a", 500ms, 2))
+  Stdin.after(1100ms + pause, "2q")
+  write_table(sample.loops())
+  exit_code = run_program([screens.right + keys])
+  expect exit_code == 0 and load_table()?.loops[0].rows[0]?.length == length
 }
 
 test "every digit after the third is refused" {
