@@ -160,13 +160,7 @@ fn helps(change: Change, after: Damage, before: Damage) -> Bool {
 }
 
 // The best has the lowest rank. A shift keeps every note whole, so it wins a tie.
-fn Suggestion.rank(self) -> (Int, Int, Bool) {
-  (@after.cuts(), @after.lost_steps, @change is :shorten(..))
-}
-
-fn Suggestion.does_better_than(self, other: Damage) -> Bool {
-  (@after.cuts(), @after.lost_steps) < (other.cuts(), other.lost_steps)
-}
+fn Suggestion.rank(self) -> ((Int, Int), Bool) { (@after.rank(), @change is :shorten(..)) }
 
 pub type Search {
   song: Song,
@@ -185,36 +179,39 @@ pub type Search {
         or suggestion.after.lost_steps < @before.lost_steps)
   }
 
-  // If the whole cycle is checked, it's no worse over any number of cycles from the start, either.
-  claim every suggestion in @found { spares_opening(suggestion.change, @song, @limit) }
+  // These are the true figures of the song as it is.
+  claim is_damage_of(@before, @song, @limit)
   claim if checked_cycle(@song, @limit) is some(cycle) { @performance.describes(@song, cycle) }
   claim @performance.later == @before
 
-  // Both are the true figures: of the song as it is, and of the song with that change made.
-  claim is_damage_of(@before, @song, @limit)
-  claim every suggestion in @found { is_true_of(suggestion, @song, @limit) }
+  // Each suggestion keeps its promise and does no harm, and a trial is that of the next idea.
+  claim every suggestion in @found { is_sound(suggestion, @song, @limit) }
   claim if @trial is some(trial) {
     @tried < @ideas.size
-      and trial.limit == @limit
-      and trial.cycle == @song.cycle()
-      and trial.song.set_bars == @song.set_bars
+      and is_trial_of(trial, @song, @limit)
       and changed(@ideas[@tried], @song) == trial.song
   }
 
+// Only claims call this. `applied_to` panics on a change that doesn't fit the song, and to a proof
+// an optional result is none if the call doesn't return. So with this, Search's claims needn't
+// assume that it does, and nor need every claim that relies on them (`stet doc PROVE-MORE.grows`).
 fn changed(change: Change, song: Song) -> Song? { change.applied_to(song) }
 
-spec fn is_true_of(suggestion: Suggestion, song: Song, limit: Int) -> Bool {
-  changed(suggestion.change, song) is some(after) and is_damage_of(suggestion.after, after, limit)
+// The song with this change made has the figures that were promised, and has come to no harm.
+spec fn is_sound(suggestion: Suggestion, song: Song, limit: Int) -> Bool {
+  changed(suggestion.change, song) is some(after)
+    and is_damage_of(suggestion.after, after, limit)
+    and does_no_harm(after, song, limit)
 }
 
-spec fn spares_opening(change: Change, song: Song, limit: Int) -> Bool {
-  if checked_cycle(song, limit) is some(cycle) {
-    changed(change, song) is some(after) and ideal.is_never_behind(after, song, cycle)
-  }
+// It checks the same span or cycle as the song's own survey, so that the two can be compared.
+spec fn is_trial_of(trial: Survey, song: Song, limit: Int) -> Bool {
+  trial.limit == limit and trial.cycle == song.cycle() and trial.song.set_bars == song.set_bars
 }
 
-// `after` is no worse over the set, or with none, over any number of whole cycles from the start,
-// or over the checked span if the cycle is too long.
+// This is the rule of "no worse", for one suggestion and for several. `after` is no worse over the
+// set, or with none, over any number of whole cycles from the start, or over the checked span if
+// the cycle is too long.
 spec fn does_no_harm(after: Song, song: Song, limit: Int) -> Bool {
   if song.set_bars is some(bars) {
     after.set_bars == bars and ideal.is_no_worse_up_to(after, song, bars * 16)
@@ -230,20 +227,6 @@ spec fn lives_up_to(figures: Damage, promised: Damage) -> Bool {
   figures.by_priority.sum() < promised.by_priority.sum()
     or (figures.by_priority.sum() == promised.by_priority.sum()
       and figures.lost_steps <= promised.lost_steps)
-}
-
-// Taking a suggestion leaves the set as long as it was, and what's heard in it is no worse.
-pub proof fn never_harms_set(search: Search, at: Size) {
-  require at < search.found.size
-  claim if search.song.set_bars is some(bars) {
-    after = search.found[at].change.applied_to(search.song)
-    after.set_bars == bars and ideal.is_no_worse_up_to(after, search.song, bars * 16)
-  }
-
-  suggestion = search.found[at]
-  if search.song.set_bars is some(bars) and changed(suggestion.change, search.song) is some(after) {
-    damage.figures_show_harm(suggestion.after, after, search.before, search.song, bars * 16)
-  }
 }
 
 pub fn Search.new(survey: Survey) -> Search {
@@ -266,6 +249,30 @@ pub fn Search.find(self, target: Target) -> Size? {
   @found.find_where(suggestion => suggestion.change.target() == target)
 }
 
+// Judges the finished survey of a changed song, whether it has one change or several. We always
+// start from silence, so a change that only harms the first cycles isn't harmless either.
+fn Search.is_harmless(self, trial: Survey) -> Bool {
+  require trial.is_finished()
+  proved require is_trial_of(trial, @song, @limit)
+  claim if result { does_no_harm(trial.song, @song, @limit) }
+
+  performance = trial.performance()
+  if not performance.is_within(@performance) { return false }
+
+  proof figures_are_true(trial)
+  prove does_no_harm(trial.song, @song, @limit) by {
+    if @song.set_bars is some(bars) {
+      damage.figures_show_harm(trial.damage, trial.song, @before, @song, bars * 16)
+    } else if checked_cycle(@song, @limit) is some(cycle) {
+      damage.never_falls_behind(performance, trial.song, @performance, @song, cycle)
+    } else {
+      damage.figures_show_harm(trial.damage, trial.song, @before, @song, @limit)
+    }
+  }
+
+  true
+}
+
 // Returns the song with all of these changes. Changes that each help can do harm together, or
 // cancel out, so this takes a whole survey.
 pub fn Search.combined(self, changes: [Change]) -> Song {
@@ -283,23 +290,12 @@ pub fn Search.combined(self, changes: [Change]) -> Song {
 
   var trial = Survey.new(all_applied(changes, @song), @limit)
   while not trial.is_finished() { _ = trial.advance(Int.max_value()) }
-  performance = trial.performance()
-  if not performance.is_within(@performance) { fail Objection.worse }
-  if @found.any(line => changes.has(line.change) and line.does_better_than(trial.damage)) {
+  if not @is_harmless(trial) { fail Objection.worse }
+  if @found.any(line => changes.has(line.change) and line.after.rank() < trial.damage.rank()) {
     fail Objection.less_good
   }
 
   proof figures_are_true(trial)
-  prove does_no_harm(trial.song, @song, @limit) by {
-    if @song.set_bars is some(bars) {
-      damage.figures_show_harm(trial.damage, trial.song, @before, @song, bars * 16)
-    } else if checked_cycle(@song, @limit) is some(cycle) {
-      damage.never_falls_behind(performance, trial.song, @performance, @song, cycle)
-    } else {
-      damage.figures_show_harm(trial.damage, trial.song, @before, @song, @limit)
-    }
-  }
-
   trial.song
 }
 
@@ -312,8 +308,7 @@ fn Search.is_too_harsh(self, change: Change) -> Bool {
 }
 
 fn Search.consider(edit self, suggestion: Suggestion) {
-  proved require is_true_of(suggestion, @song, @limit)
-  proved require spares_opening(suggestion.change, @song, @limit)
+  proved require is_sound(suggestion, @song, @limit)
 
   if not helps(suggestion.change, suggestion.after, @before) { return }
   if @find(suggestion.change.target()) is some(at) {
@@ -350,20 +345,7 @@ pub fn Search.advance(edit self, work: Int) {
 
       left -= copying_work(@song)
       proof figures_are_true(trial)
-
-      // We always start from silence, so a change that harms the first cycles doesn't help.
-      performance = trial.performance()
-      if performance.is_within(@performance) {
-        prove if checked_cycle(@song, @limit) is some(cycle) {
-          ideal.is_never_behind(trial.song, @song, cycle)
-        } by {
-          if trial.cycle is some(cycle) {
-            damage.never_falls_behind(performance, trial.song, @performance, @song, cycle)
-          }
-        }
-
-        @consider(Suggestion { change, after: trial.damage })
-      }
+      if @is_harmless(trial) { @consider(Suggestion { change, after: trial.damage }) }
     }
 
     @tried += 1

@@ -158,7 +158,7 @@ test "a shift that would harm the first cycle isn't suggested" {
   expect changes(song).is_empty()
 }
 
-test "nor is one that spares the first cycle, but is worse over the first two" {
+test "a shift that spares the first cycle, but is worse over the first two, isn't suggested" {
   song = song_of(2, [loop_of("A", 4, [(3, 7, 3)]), loop_of("B", 4, [(1, 7, 2)])])
   expect changes(song).is_empty()
 }
@@ -419,7 +419,7 @@ test "two suggestions that together lose more steps are refused" {
   expect objection_to(picked, song) == :worse
 }
 
-test "so are two that together only harm the opening" {
+test "two suggestions that together only harm the opening are refused" {
   // B's note is dropped in every cycle but the first. After both shifts, it is in the first too.
   song = song_of(1, [loop_of("A", 8, [(7, 3, 3)]), loop_of("B", 8, [(0, 1, 2)])])
   picked: List<Change> = [:shift(0, 2), :shift(1, 2)]
@@ -428,7 +428,7 @@ test "so are two that together only harm the opening" {
   expect objection_to(picked, song) == :worse
 }
 
-test "two that together are no better and no worse do less good than either" {
+test "two suggestions that together are no better and no worse do less good than either" {
   song = song_of(1, [loop_of("A", 17, [(0, 1, 2)]), loop_of("B", 19, [(0, 1, 1)])])
   set = with_set(song, 4)
   expect figures(all_applied(changes(set), set)) == figures(set)

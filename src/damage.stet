@@ -10,6 +10,9 @@ pub data Damage { by_priority: [Int; 9] = [0; 9], lost_steps: Int = 0 }
 
 pub fn Damage.cuts(self) -> Int { @by_priority.sum() }
 
+// The lower rank is the better: fewer cuts come first, and then fewer lost steps.
+pub fn Damage.rank(self) -> (Int, Int) { (@cuts(), @lost_steps) }
+
 // It's the damage of just these cuts.
 pub spec fn Damage.counts(self, cuts: [Tone]) -> Bool {
   @lost_steps == cuts.sum(cut => cut.length - cut.age) and every at in 0..9 {
