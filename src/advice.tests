@@ -1,6 +1,6 @@
 import random
 import ./advice_view
-import ./helpers { loop_of, song_of, surveyed, with_loop_added, with_set }
+import ./helpers { loop_of, song_of, spread, surveyed, with_loop_added, with_set }
 import ./model { Drawn, DrawnSet }
 import ./sample
 
@@ -461,7 +461,7 @@ test "if the cycle is too long, they're refused just as the model says of the sp
   steps: u8,
 ) {
   song = with_loop_added(drawn.song(), loop_of("long", 101, [(5, 9, 3)]))
-  limit = Int(steps) * 37 % 100 + 1  // Generated numbers are mostly small.
+  limit = spread(steps, 100) + 1
   picked = some_changes(song, seed, limit)
   expect objection_to(picked, song, limit)
     == model_objection(picked, song, heard => model_cuts(heard, 0, limit))

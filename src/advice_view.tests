@@ -12,12 +12,13 @@ fn figures_of(screen_text: Str, text: Str) -> Text {
   line.words().list().last_items(2).join(" ")
 }
 
-fn clash() -> Screen {
+// The Pad's note only loses its last step, which a shift or a shorter note would mend.
+fn pad_cut_by_bass() -> Screen {
   Screen(song_of(1, [loop_of("Pad", 8, [(0, 4, 1)]), loop_of("Bass", 8, [(3, 1, 2)])]))
 }
 
 test "a suggestion is chosen, taken and undone" {
-  var screen = clash()
+  var screen = pad_cut_by_bass()
   text = screen.press("s")
   expect text.contains("Shift Pad 1 step earlier") and text.contains("Shift Bass 1 step later")
   expect figures_of(text, "As it is now") == "1 1"
@@ -31,7 +32,7 @@ test "a suggestion is chosen, taken and undone" {
 }
 
 test "an edit drops the suggestions that were made for the old table" {
-  var screen = clash()
+  var screen = pad_cut_by_bass()
   _ = screen.press("s{down}{escape}")
   text = screen.press("Xs\r")
   expect text.contains("There's nothing to mend.") and not text.contains("Done.")
@@ -82,7 +83,7 @@ test "on a cycle that's too long, the figures are the span's, and come true" {
 }
 
 test "giving a length while the suggestions are open takes none, and makes them the set's" {
-  var screen = clash()
+  var screen = pad_cut_by_bass()
   song = screen.state.editor.song
   expect figures_of(screen.press("s"), "As it is now") == "1 1"
   text = screen.press("m5\r")

@@ -31,16 +31,10 @@ test "a jump stays in the checked span" {
   expect text.contains("The checked span has bars 1 to 4,096.") and text.contains("bar 4096.1.1")
 }
 
-test "m is among the keys, which all still fit on the screen" {
+test "m and x are among the keys, and their whole box fits on 80 by 24" {
   var screen = Screen(sample.loops())
   text = screen.press("?")
   expect text.contains("m               give the length of the set, as bars or a time. 0 is none")
-  expect text.contains("arrows, Tab") and text.contains("Priority 9 is the last to give way.")
-}
-
-test "x is among the keys, and their whole box fits on 80 by 24" {
-  var screen = Screen(sample.loops())
-  text = screen.press("?")
   expect text.contains("x               tick or untick a suggestion. Enter takes the ticked ones")
   expect text.contains("arrows, Tab") and text.contains("Priority 9 is the last to give way.")
   expect text.contains("╮") and text.contains("╯")

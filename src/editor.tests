@@ -1,4 +1,4 @@
-import ./helpers { loop_of, song_of }
+import ./helpers { loop_of, song_of, spread }
 
 fn two_loops() -> Editor {
   Editor.new(song_of(6, [loop_of("a", 4, [(0, 3, 7)]), loop_of("b", 2, [])]))
@@ -80,7 +80,8 @@ test "a time gives the fewest bars that last so long, or is refused" (
   hours: u8,
   rest: u16,
 ) {
-  (minutes, seconds) = (Int(rest) * 37 / 60 % 60, Int(rest) * 37 % 60)
+  past_hour = spread(rest, 3600)
+  (minutes, seconds) = (past_hour / 60, past_hour % 60)
   answer = each(
     "{hours}:{minutes.zero_pad(2)}:{seconds.zero_pad(2)}",
     "{Int(hours) * 60 + minutes}:{seconds.zero_pad(2)}",

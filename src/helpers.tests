@@ -1,4 +1,4 @@
-// Short ways to write the songs that tests play.
+// Short ways to write the songs and numbers that tests use.
 import ./song { Length, Loop, Note, Priority, SetBars, Song, VoiceCount }
 import ./survey { Limit, Survey }
 
@@ -27,3 +27,6 @@ pub fn surveyed(song: Song, limit: Limit = survey.default_limit) -> Survey {
   _ = finished.advance(Int.max_value())
   finished
 }
+
+// Returns a number below `count`. Generated numbers are mostly small, so this spreads them out.
+pub fn spread(generated: Size, count: Size) -> Size { generated * 37 % count }

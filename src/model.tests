@@ -34,6 +34,13 @@ pub fn hear(song: Song, steps: Int) -> List<Heard> {
   notes
 }
 
+// Returns those of the notes that are held into step `from`, or start from there up to `to`.
+pub fn in_window(notes: [Heard], from: Int, to: Int) -> List<Heard> {
+  notes.filter(note => {
+    note.start < to and note.start + note.length > from and (note.cut_at else from) >= from
+  })
+}
+
 // Few voices and priorities make cuts and ties common, and notes often outlast their loops.
 type Few = Int where 1 <= it <= 3
 type SmallLength = Int where 1 <= it <= 9

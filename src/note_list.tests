@@ -1,4 +1,6 @@
-import ./helpers { held_over_each_bar, loop_of, song_of, surveyed, with_loop_added, with_set }
+import ./helpers {
+  held_over_each_bar, loop_of, song_of, spread, surveyed, with_loop_added, with_set,
+}
 import ./model { Drawn, Heard }
 import ./sample
 
@@ -94,13 +96,10 @@ test "across batches, the list has the model's notes, and no voice plays two" (d
 
 test "a list of 16 bars has the model's notes for those bars" (drawn: Drawn, at: u16) {
   song = with_loop_added(drawn.song(), loop_of("long", 503, []))
-  step = Int(at) * 37 % 500  // Generated numbers are mostly small, so this spreads them out.
+  step = spread(at, 500)
   bar_start = step - step % 16
   (from, to) = (max(bar_start - 8 * 16, 0), min(bar_start + 8 * 16, 500))
-  expected = model.hear(song, to + model.longest_note).filter(note => {
-    note.start < to and note.start + note.length > from and (note.cut_at else from) >= from
-  })
-
+  expected = model.in_window(model.hear(song, to + model.longest_note), from, to)
   check_list(listed(surveyed(song, 500), :around(step)), song, expected)
 }
 
@@ -143,9 +142,7 @@ test "a set's lists have the model's notes, as they're heard with that ending" (
   heard = model.hear(song, bars * 16 + model.longest_note)
   check_list(listed(survey, :checked_span), song, heard)
 
-  bar = Int(at) * 37 % bars
+  bar = spread(at, bars)
   (from, to) = ((bar - 8) * 16, (bar + 8) * 16)
-  check_list(listed(survey, :around(bar * 16)), song, heard.filter(note => {
-    note.start < to and note.start + note.length > from and (note.cut_at else from) >= from
-  }))
+  check_list(listed(survey, :around(bar * 16)), song, model.in_window(heard, from, to))
 }

@@ -9,10 +9,7 @@ fn long_survey(drawn: Drawn) -> Survey {
 test "any window has the model's notes, each followed to its end" (drawn: Drawn, at: u8) {
   survey = long_survey(drawn)
   (from, to) = (Int(at), Int(at) + 7)
-  expected = model.hear(survey.song, to + model.longest_note).filter(note => {
-    note.start < to and note.start + note.length > from and (note.cut_at else from) >= from
-  })
-
+  expected = model.in_window(model.hear(survey.song, to + model.longest_note), from, to)
   expect notes_between(survey, from, to).map(
     note => (Int(note.strike.start), Int(note.strike.column), note.cut_at.map(step => Int(step)))
   ) == expected.map(note => (note.start, note.column, note.cut_at))

@@ -1,16 +1,17 @@
-import ./helpers { held_over_each_bar, loop_of, song_of, surveyed, with_set }
+import ./helpers { held_over_each_bar, loop_of, song_of, spread, surveyed, with_set }
 import ./model { Drawn }
 import ./sample
 import ./screens { Screen }
 import ./editor
 import ./note_list
 
-fn clash() -> Screen {
+// The second loop cuts the first one's note after two of its four steps.
+fn cut_halfway() -> Screen {
   Screen(song_of(1, [loop_of("a", 8, [(0, 4, 1)]), loop_of("b", 8, [(2, 2, 2)])]))
 }
 
 test "a lane shows a note until it's cut, and then the note that took its voice" {
-  var screen = clash()
+  var screen = cut_halfway()
   text = screen.settle()
   expect text.contains("   1 C4━━━━━×C4━━━━━\n")
   expect text.contains(" cut         C4\n") and text.contains(" all ··█·····\n")
@@ -40,13 +41,13 @@ test "the playhead stays where it is while a cut is mended" {
 }
 
 test "the playhead can't leave the checked span" {
-  var screen = clash()
+  var screen = cut_halfway()
   expect screen.press("h").contains("bar 1.1.1") and screen.press("ll").contains("bar 1.1.3")
   expect screen.press("L").contains("bar 1.2.4") and screen.press("H").contains("bar 1.1.1")
 }
 
 test "playing moves at the tempo, and goes round the cycle" {
-  var screen = clash()
+  var screen = cut_halfway()
   _ = screen.press(" ")
   for step in 1..=10 {
     screen.session.advance(125ms)
@@ -86,7 +87,7 @@ test "at any tempo, a quarter of a minute of playing is that many steps" (tempo:
 }
 
 test "playing stops at the end of a partly checked cycle, and doesn't go round" {
-  var screen = clash()
+  var screen = cut_halfway()
   screen.state.survey = surveyed(screen.state.editor.song, 5)
   _ = screen.press(" ")
   for step in 1..=10 {
@@ -154,7 +155,7 @@ test "playing goes on from the same point in the cycle, past notes held over its
 }
 
 test "if an edit shortens the span, the playhead moves on from where it's shown" {
-  var screen = clash()
+  var screen = cut_halfway()
   expect screen.press("L[[[X").contains("bar 1.2.4")
   expect screen.press("[[[[").contains("bar 1.1.4") and screen.press("h").contains("bar 1.1.3")
 }
@@ -200,11 +201,11 @@ test "during a check, a key does what it would after it, or nothing and says so"
   song = Song { ..drawn.song(), set_bars: each(none, 3) }
   key = each("h", "l", "H", "L", "n", "p", "w", "W", "j3\r")
   var late = Screen(song)
-  late.state.wanted_step = Int(place) * 37 % 70  // Generated numbers are mostly small.
+  late.state.wanted_step = spread(place, 70)
 
   var early = copy late
   early.state.survey = Survey.new(song)
-  for _ in 0..=Int(checked) * 37 % 70 { _ = early.state.survey.advance(1) }
+  for _ in 0..=spread(checked, 70) { _ = early.state.survey.advance(1) }
 
   if early.press(key).contains("Still checking") {
     expect not early.state.survey.is_finished() and key != "w" and key != "W"
