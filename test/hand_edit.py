@@ -5,15 +5,14 @@ import os
 import signal
 import time
 
-from terminals import open_piece, read_for, wait_for
+from terminals import open_piece, read_for, running, wait_for
 
 table = {"loops": [{"name": "a", "rows": [{"pitch": 60, "length": 1, "priority": 5}] * 65_000}]}
 mine = b"{ half done \xff" * 1_000_000
 
 
 def check_stop(folder, is_due):
-    pid, terminal = open_piece(folder, table)
-    try:
+    with running(open_piece(folder, table), -signal.SIGTERM) as (pid, terminal):
         wait_for(terminal, "120 bpm")
         with open(f"{folder}/table.json", "wb") as file:
             file.write(mine)
@@ -24,12 +23,7 @@ def check_stop(folder, is_due):
             assert time.monotonic() < deadline, "nothing was kept"
         os.kill(pid, signal.SIGTERM)
         output = read_for(terminal, 30)
-    finally:
-        os.kill(pid, signal.SIGKILL)
-        status = os.waitpid(pid, 0)[1]
-        os.close(terminal)
 
-    assert os.waitstatus_to_exitcode(status) == -signal.SIGTERM
     assert sorted(os.listdir(folder)) == ["table-kept-1.json", "table.json"]
     assert b"sixvoices: table.json was changed outside" in output
     with open(f"{folder}/table-kept-1.json", "rb") as file:

@@ -8,7 +8,7 @@ import csv
 import json
 import os
 
-from terminals import open_piece, read_for, wait_for
+from terminals import open_piece, read_for, running, wait_for
 
 BARS = 62_500
 BAR_MS = 2000
@@ -35,8 +35,8 @@ def is_list_complete(terminal):
     return b"Suggestions, with" in screen and b"Shorten A" in screen and b"(tried" not in screen
 
 
-pid, terminal = open_piece("set", {"voices": 1, "loops": [loop("A", 12, 8, 1), loop("B", 0, 1, 2)]})
-try:
+program = open_piece("set", {"voices": 1, "loops": [loop("A", 12, 8, 1), loop("B", 0, 1, 2)]})
+with running(program, 0) as (_, terminal):
     wait_for(terminal, "in each cycle")
     os.write(terminal, b"m34:43:20\r")
     wait_for(terminal, "Checked the set: 62,500 bars (34:43:20).")
@@ -51,9 +51,6 @@ try:
     wait_for(terminal, "No note is cut in the set.")
     os.write(terminal, b"q")
     read_for(terminal, 10)
-finally:
-    os.close(terminal)
-    os.waitpid(pid, 0)
 
 with open("set/table.json") as file:
     table = json.load(file)

@@ -1,27 +1,12 @@
 #!/usr/bin/env python3
 """Replaces the folder of a large piece under the built program, PROGRAM, with real locks."""
-import contextlib
 import json
 import os
 import shutil
-import signal
 
-from terminals import open_piece, read_for, start, wait_for
+from terminals import open_piece, read_for, running, start, wait_for
 
 table = {"loops": [{"name": "a", "rows": [{"pitch": 60, "length": 1, "priority": 5}] * 65_000}]}
-
-
-@contextlib.contextmanager
-def running(program, exit_code):
-    """Gives the program's terminal, and afterwards checks how it ended."""
-    pid, terminal = program
-    try:
-        yield terminal
-    finally:
-        os.kill(pid, signal.SIGKILL)
-        status = os.waitpid(pid, 0)[1]
-        os.close(terminal)
-    assert os.waitstatus_to_exitcode(status) == exit_code, status
 
 
 def quit_program(terminal):
@@ -40,10 +25,10 @@ def saved_tempo(folder):
 
 
 # The second copy opens the new folder first. It ends last, and puts back a table that was deleted.
-with running(open_piece("opened", table), 1) as first:
+with running(open_piece("opened", table), 1) as (_, first):
     wait_for(first, "120 bpm")
     restore("opened")
-    with running(start("opened"), 0) as second:
+    with running(start("opened"), 0) as (_, second):
         wait_for(second, "120 bpm")
         os.remove("opened/table.json")
         os.write(first, b"tw")
@@ -55,12 +40,12 @@ with running(open_piece("opened", table), 1) as first:
 assert os.listdir("opened") == ["table.json"] and saved_tempo("opened") == 120
 
 # The first copy saves to the new folder first.
-with running(open_piece("saved", table), 0) as first:
+with running(open_piece("saved", table), 0) as (_, first):
     wait_for(first, "120 bpm")
     restore("saved")
     os.write(first, b"tw")
     wait_for(first, "Saved 65,000 notes")
-    with running(start("saved"), 1) as second:
+    with running(start("saved"), 1) as (_, second):
         assert b"already open somewhere else" in read_for(second, 30)
     quit_program(first)
 assert saved_tempo("saved") == 119

@@ -8,7 +8,7 @@ import os
 import signal
 import time
 
-from terminals import first_saved_pitch, open_piece, read_for, wait_for
+from terminals import first_saved_pitch, open_piece, read_for, running, wait_for
 
 note = {"pitch": 60, "length": 4, "priority": 5}
 loops = [{"name": f"L{size}", "rows": [note] * size} for size in range(5, 21)]
@@ -42,19 +42,14 @@ def quit_before_list(folder, terminal):
 
 def check_stop(prepare, voices, stop_signal):
     folder = prepare.__name__
-    pid, terminal = open_piece(folder, {"voices": voices, "loops": loops})
-    try:
+    program = open_piece(folder, {"voices": voices, "loops": loops})
+    with running(program, -stop_signal) as (pid, terminal):
         prepare(folder, terminal)
         os.kill(pid, stop_signal)
         output = read_for(terminal, 30)
-    finally:
-        os.kill(pid, signal.SIGKILL)
-        status = os.waitpid(pid, 0)[1]
-        os.close(terminal)
 
     assert first_saved_pitch(folder) == 62, "the last edit was lost"
     assert b"grace period" not in output, "it didn't stop in time"
-    assert os.waitstatus_to_exitcode(status) == -stop_signal
     assert os.listdir(folder) == ["table.json"], "part of the list was left behind"
 
 

@@ -1,9 +1,11 @@
 """Runs the built program, PROGRAM, on a terminal of its own, for the scripts in this folder."""
+import contextlib
 import fcntl
 import json
 import os
 import pty
 import select
+import signal
 import struct
 import termios
 import time
@@ -24,6 +26,22 @@ def start(folder):
         fcntl.ioctl(0, termios.TIOCSWINSZ, struct.pack("HHHH", 24, 100, 0, 0))
         os.execve(os.environ["PROGRAM"], ["sixvoices", folder], {"TERM": "xterm-256color"})
     return pid, terminal
+
+
+@contextlib.contextmanager
+def running(program, exit_code):
+    """Gives a started program's process id and terminal, and afterwards checks how it ended.
+
+    It's killed if it's still running by then. An exit by a signal is that signal's number, negated.
+    """
+    pid, terminal = program
+    try:
+        yield program
+    finally:
+        os.kill(pid, signal.SIGKILL)
+        status = os.waitpid(pid, 0)[1]
+        os.close(terminal)
+    assert os.waitstatus_to_exitcode(status) == exit_code, status
 
 
 def wait_for(terminal, text):
