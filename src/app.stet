@@ -41,7 +41,6 @@ pub data App {
   ticked: Set<Target> = Set(),  // These last until the table changes or the list is closed.
   // The note lists that have been asked for. They're saved once the survey is finished.
   wanted_lists: List<Extent> = [],
-  last_key_at: Duration = 0s,  // This counts from the start of the program.
   is_showing_keys: Bool = false,
   question: Question? = none,
   answer: Text = "",

@@ -3,11 +3,12 @@ import ./song { Length, Loop, Note, Pitch, Priority, SetBars, Song, Tempo, Voice
 import ./timing
 
 const new_loop_rows = 16
+const pause_after_length = 2s
 
 pub type Field = pitch | length | priority
 pub data Cursor { column: Size = 0, row: Size = 0, field: Field = :pitch }
 
-// A refused edit changes nothing.
+// A refused edit leaves the table and the cursor as they were.
 pub table Refusal | message: Str {
   on_a_rest       | "That row is a rest. Press a letter from a to g to put a note there."
   pitch_range     | "Pitches go from C-1 to G9."
@@ -27,7 +28,7 @@ data Version { song: Song, cursor: Cursor }
 pub type Editor {
   pub readonly song: Song,
   pub readonly cursor: Cursor = Cursor {},
-  is_typing_length: Bool = false,  // If so, the next digit goes on the end of the length.
+  last_digit_at: Duration? = none,  // This is only set while a length is being typed.
   past: List<Frozen<Version>> = [],
   future: List<Frozen<Version>> = [],
 }
@@ -44,7 +45,7 @@ fn Editor.show(edit self, take song: Song, wanted: Cursor) {
   column = min(wanted.column, song.loops.size - 1)
   @cursor = Cursor { ..wanted, column, row: min(wanted.row, song.loops[column].rows.size - 1) }
   @song = song
-  @is_typing_length = false
+  @end_length()
 }
 
 pub fn Editor.select(edit self, column: Size, row: Size) {
@@ -128,20 +129,31 @@ fn Editor.set_field(edit self, note: Note, value: Int) {
   })
 }
 
-// A digit is a pitch's octave, the next digit of a length, or a priority.
-pub fn Editor.type_digit(edit self, digit: Int) {
+// A digit is a pitch's octave, the next digit of a length, or a priority. `now` is when it was
+// pressed, counting from the start of the program.
+pub fn Editor.type_digit(edit self, digit: Int, now: Duration) {
   note = @note() else fail Refusal.on_a_rest
-  @set_field(note, match @cursor.field {
-    :pitch => (digit + 1) * 12 + note.pitch % 12
-    :length => if @is_typing_length { note.length * 10 + digit } else { digit }
-    :priority => digit
-  })
+  match @cursor.field {
+    :pitch => @set_field(note, (digit + 1) * 12 + note.pitch % 12)
+    :length => @type_length_digit(note, digit, now)
+    :priority => @set_field(note, digit)
+  }
+}
 
-  @is_typing_length = @cursor.field is :length
+// Digits make one length, until there's a pause or `end_length` is called.
+fn Editor.type_length_digit(edit self, note: Note, digit: Int, now: Duration) {
+  var length = digit
+  if @last_digit_at is some(earlier) and now - earlier < pause_after_length {
+    length = note.length * 10 + digit
+    @last_digit_at = now  // Even a digit that's then refused starts the pause again.
+  }
+
+  @set_field(note, length)
+  @last_digit_at = now
 }
 
 // The next digit starts a new length.
-pub fn Editor.end_number(edit self) { @is_typing_length = false }
+pub fn Editor.end_length(edit self) { @last_digit_at = none }
 
 pub fn Editor.nudge(edit self, amount: Int) {
   note = @note() else fail Refusal.on_a_rest

@@ -16,7 +16,7 @@ test "the cursor goes round a loop, and lands inside a shorter one" {
 
 test "a new note follows the one above it" {
   var editor = two_loops()
-  editor.type_digit(2)
+  editor.type_digit(2, 0s)
   editor.move_rows(2)
   editor.type_letter(7)
   expect editor.note() == Note { pitch: 43, length: 3, priority: 7 }
@@ -25,14 +25,14 @@ test "a new note follows the one above it" {
 test "digits build up a length until something else happens" {
   var editor = two_loops()
   editor.move_fields(1)
-  for digit in [1, 2, 0] { editor.type_digit(digit) }
+  for digit in [1, 2, 0] { editor.type_digit(digit, 0s) }
   expect editor.note()?.length == 120
-  expect editor.type_digit(4) fails :length_range
-  editor.end_number()
-  editor.type_digit(4)
+  expect editor.type_digit(4, 0s) fails :length_range
+  editor.end_length()
+  editor.type_digit(4, 0s)
   expect editor.note()?.length == 4
   editor.move_rows(4)
-  editor.type_digit(8)
+  editor.type_digit(8, 0s)
   expect editor.note()?.length == 8
 }
 
@@ -40,7 +40,7 @@ test "a value that's out of range is refused" {
   var editor = two_loops()
   expect editor.nudge(68) fails :pitch_range
   editor.move_fields(1)
-  expect editor.type_digit(0) fails :length_range
+  expect editor.type_digit(0, 0s) fails :length_range
   editor.move_fields(1)
   expect editor.nudge(3) fails :priority_range
   expect editor.change_voices(-6) fails :voices_range
@@ -121,7 +121,7 @@ test "undo goes back through every edit, and redo returns" (edits: List<Edit>) {
       match step {
         :move(amount) => editor.move_fields(amount)
         :letter => editor.type_letter(4)
-        :digit => editor.type_digit(3)
+        :digit => editor.type_digit(3, 0s)
         :rest => editor.set_note(none)
         :shift => editor.shift(1)
         :grow => editor.add_row()

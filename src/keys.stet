@@ -5,8 +5,6 @@ import ./app { App }
 import ./editor as editing { Editor }
 import ./timing
 
-const pause_after_number = 2s
-
 table semitone_of(letter: Char) -> Int? {
   'c'  => 0
   'd'  => 2
@@ -46,7 +44,7 @@ fn edit_table(edit editor: Editor, key: Key, mods: Mods) {
     :char('U') => editor.redo()
     :char(typed) => {
       if semitone_of(typed) is some(semitone) { editor.type_letter(semitone) }
-      if typed.to_digit(10) is some(digit) { editor.type_digit(digit) }
+      if typed.to_digit(10) is some(digit) { editor.type_digit(digit, ui.elapsed()) }
     }
     else => {}
   }
@@ -86,20 +84,17 @@ fn press_in_advice(edit state: App, key: Key, mods: Mods) {
   }
 }
 
-// Any other key ends a number, even one that the program has no use for, and so does a pause.
-fn watch_for_end_of_number(edit state: App) {
-  now = ui.elapsed()
+// This sees every key, even one that a dialog takes or that the program has no use for.
+fn end_length_at_other_keys(edit editor: Editor) {
   ui.intercept_keys(event => {
-    is_digit = event is :key(:char('0'..='9'), :plain | :shift)
-    if not is_digit or now - state.last_key_at >= pause_after_number { state.editor.end_number() }
-    state.last_key_at = now
+    if event is not :key(:char('0'..='9'), :plain | :shift) { editor.end_length() }
     false
   })
 }
 
 // Keys with Ctrl or Alt are left alone, so that Ctrl-C, Ctrl-L and Ctrl-Z work as usual.
 pub fn listen(edit state: App) {
-  watch_for_end_of_number(edit state)
+  end_length_at_other_keys(edit state.editor)
   ui.on_event(event => {
     :key(key, mods) = event else return false
     if mods is not :plain | :shift { return false }

@@ -171,28 +171,28 @@ const pauses = [1ms, 700ms, 1999ms, 2s, 1h]
 test "a length is the digits since the last other key or two seconds' pause, up to three" (
   seed: u32,
 ) {
-  var screen = in_use(), rng = random.new(seed), number = "", length = 4, quiet_for = 0s
+  var screen = in_use(), rng = random.new(seed), typed = "", length = 4, quiet_for = 0s
   _ = screen.press("T{screens.right}")  // This leaves nothing for U to redo.
   for _ in 0..40 {
     if rng.chance(0.3) {
       pause = pauses[rng.below(pauses.size)]
       screen.session.advance(pause)
       quiet_for += pause
-      if quiet_for >= 2s { number = "" }
+      if quiet_for >= 2s { typed = "" }
       continue
     }
 
     quiet_for = 0s
     if rng.chance(0.25) {
       _ = screen.press(other_keys[rng.below(other_keys.size)])
-      number = ""
+      typed = ""
     } else {
       digit = rng.below(10)
-      is_refused = number.size == 3 or (number == "" and digit == 0)
+      is_refused = typed.size == 3 or (typed == "" and digit == 0)
       expect screen.press("{digit}").contains(too_long) == is_refused
       if not is_refused {
-        number += "{digit}"
-        length = number.to_int() else panic("it's digits")
+        typed += "{digit}"
+        length = typed.to_int() else panic("it's digits")
       }
     }
 
