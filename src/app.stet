@@ -18,6 +18,13 @@ pub type Notice =
   | problem(Text)
   | still_looking  // A tick came too early. This also goes once the list is complete.
 
+pub fn Notice.words(self) -> Str {
+  match self {
+    :news(text) | :problem(text) => text
+    :still_looking => "Still looking. Please wait until the list is complete, and then tick."
+  }
+}
+
 // What's shown below the table.
 pub type Pane = voices | cuts | line_ups | hidden
 
@@ -71,7 +78,8 @@ pub fn App.work(edit self) {
   if @notice is some(:still_looking) and @is_list_complete() { @notice = none }
 }
 
-// Every use of the editor comes through here, so the results on the screen are never stale.
+// Every change to the table comes through here, so the results on the screen are never stale. Code
+// that only moves the cursor or ends a length may use the editor directly.
 pub fn App.change(edit self, action: fn(edit Editor) fails Refusal) {
   claim @survey.song == @editor.song
 

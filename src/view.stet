@@ -79,15 +79,8 @@ fn status_line(state: App) {
     ui.text("The note list wasn't saved: {problem}", style: styles.bad)
   }
 
-  match state.notice {
-    some(:news(text)) => ui.text(text, style: styles.good)
-    some(:problem(text)) => ui.text(text, style: styles.bad)
-    some(:still_looking) => ui.text(
-      "Still looking. Please wait until the list is complete, and then tick.",
-      style: styles.bad,
-    )
-    none => ui.label(hint(state), style: styles.faint)
-  }
+  notice = state.notice else return ui.label(hint(state), style: styles.faint)
+  ui.text(notice.words(), style: if notice is :news(_) { styles.good } else { styles.bad })
 }
 
 fn hint(state: App) -> Str {
