@@ -1,5 +1,4 @@
 // Draws the suggestions, as the search finds them.
-import unicode
 import extra/tui { Frame, Style }
 import ./advice { Change, Search }
 import ./app { App }
@@ -8,14 +7,14 @@ import ./song { Song, pitch_name }
 import ./styles
 import ./summary
 import ./table_view
+import ./layout
 
-const name_width = 10
 const change_width = 44
 const figure_width = 16
 const header_height = 3
 
 pub fn change_text(change: Change, song: Song) -> Text {
-  name = unicode.truncate(song.loops[change.target().column].name, name_width)
+  name = layout.short_name(song.loops[change.target().column].name)
   match change {
     :shift(_, steps) => {
       "Shift {name} {steps.abs().with_noun("step")} {if steps > 0 { "later" } else { "earlier" }}"
@@ -34,16 +33,16 @@ fn empty_text(search: Search) -> Str {
 }
 
 pub fn draw(edit frame: Frame, state: App) {
-  search = state.search else return styles.heading(edit frame, "Suggestions: waiting for the check")
+  search = state.search else return layout.heading(edit frame, "Suggestions: waiting for the check")
   progress = if search.is_finished() {
     ""
   } else {
     " (tried {search.tried} of {search.ideas.size})"
   }
 
-  styles.heading(
+  layout.heading(
     edit frame,
-    "Suggestions, with the damage {summary.scope_text(state.survey)}{progress}",
+    "Suggestions, with the damage {summary.damage_scope_text(state.survey)}{progress}",
   )
   selected = state.suggestion_index() else return frame.put(1, 1, empty_text(search), styles.faint)
 
@@ -51,7 +50,7 @@ pub fn draw(edit frame: Frame, state: App) {
   draw_line(edit frame, 2, "As it is now", styles.plain, search.before)
 
   room = max(frame.rows - header_height, 1)
-  first = table_view.first_shown(selected, search.found.size, room)
+  first = layout.first_shown(selected, search.found.size, room)
   for line, suggestion in search.found[first..].first_items(room) {
     text = change_text(suggestion.change, state.editor.song)
     color = styles.of_loop(suggestion.change.target().column)
@@ -62,9 +61,7 @@ pub fn draw(edit frame: Frame, state: App) {
     }
   }
 
-  if first + room < search.found.size {
-    frame.put(frame.columns - 1, frame.rows - 1, "…", styles.strong)
-  }
+  if first + room < search.found.size { layout.mark_more_lines(edit frame) }
 }
 
 fn figures(cuts: Str, lost_steps: Str) -> Text {

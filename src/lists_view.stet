@@ -8,13 +8,7 @@ import ./styles
 import ./summary
 import ./synth { Cut }
 import ./timing
-
-const name_width = 10
-
-fn name_cell(name: Str) -> Text {
-  short = unicode.truncate(name, name_width)
-  short + " ".repeat(name_width + 1 - unicode.display_width(short))
-}
+import ./layout
 
 fn outcome_text(cut: Cut) -> Text {
   heard = cut.step - cut.strike.start
@@ -25,8 +19,8 @@ pub fn draw_cuts(edit frame: Frame, state: App) {
   survey = state.survey
   total = survey.stretches.sum(stretch => stretch.cuts)
   place = timing.position(state.playhead())
-  scope = summary.span_scope_text(survey)
-  styles.heading(edit frame, "Cuts from bar {place}, of {total.with_commas()} {scope}")
+  scope = summary.cut_list_scope_text(survey)
+  layout.heading(edit frame, "Cuts from bar {place}, of {total.with_commas()} {scope}")
 
   cuts = replay.cuts_from(survey, state.playhead(), max(frame.rows - 1, 0))
   if cuts.is_empty() { frame.put(1, 1, "None from here on.", styles.faint) }
@@ -35,7 +29,10 @@ pub fn draw_cuts(edit frame: Frame, state: App) {
     when = timing.position(cut.step).pad_start(10)
       + timing.clock(cut.step, survey.song.tempo).pad_start(14)
     frame.put(0, index + 1, "{when}  ", styles.plain)
-    frame.append(name_cell(survey.song.loops[strike.column].name), styles.of_loop(strike.column))
+    frame.append(
+      layout.name_cell(survey.song.loops[strike.column].name),
+      styles.of_loop(strike.column),
+    )
     frame.append("row {strike.row + 1} ".pad_end(8), styles.plain)
     frame.append(song.pitch_name(strike.note.pitch).pad_end(5), styles.of_loop(strike.column))
     frame.append("priority {strike.note.priority}  ", styles.faint)
@@ -47,7 +44,7 @@ pub fn draw_cuts(edit frame: Frame, state: App) {
 pub fn draw_line_ups(edit frame: Frame, state: App) {
   song = state.editor.song
   selected = state.editor.pattern()
-  styles.heading(edit frame, "When {unicode.truncate(selected.name, 40)} lines up with the others")
+  layout.heading(edit frame, "When {unicode.truncate(selected.name, 40)} lines up with the others")
   if song.loops.size == 1 {
     frame.put(1, 1, "There's no other loop. Press N to add one.", styles.faint)
   }
@@ -58,7 +55,7 @@ pub fn draw_line_ups(edit frame: Frame, state: App) {
     period =
       common_period(selected.rows.size, other.rows.size) else panic("no two loops are that long")
     next = (state.playhead() / period + 1) * period
-    frame.put(1, y, name_cell(other.name), styles.of_loop(column))
+    frame.put(1, y, layout.name_cell(other.name), styles.of_loop(column))
     frame.append("every {summary.span_text(period, song.tempo)}".pad_end(36), styles.plain)
     if song.is_over_by(next) {
       frame.append(" not again in the set", styles.faint)
@@ -69,7 +66,5 @@ pub fn draw_line_ups(edit frame: Frame, state: App) {
     y += 1
   }
 
-  if y > frame.rows {
-    frame.put(frame.columns - 1, frame.rows - 1, "…", styles.strong)
-  }
+  if y > frame.rows { layout.mark_more_lines(edit frame) }
 }

@@ -1,5 +1,5 @@
 // The colors that all parts of the screen share.
-import extra/tui { Color, Frame, Style }
+import extra/tui { Color, Style }
 
 pub const plain = Style {}
 pub const faint = Style { dim: true }
@@ -14,9 +14,3 @@ const loop_colors: [Color; 6] = [:cyan, :magenta, :green, :yellow, :blue, :white
 pub fn of_loop(column: Size) -> Style { Style { color: loop_colors[column % loop_colors.size] } }
 
 pub fn marked(style: Style) -> Style { Style { ..style, dim: false, reverse: true } }
-
-// Draws a rule across the top of the frame, with a title in it.
-pub fn heading(edit frame: Frame, title: Str) {
-  frame.put(0, 0, "─".repeat(frame.columns), faint)
-  frame.put(2, 0, " {title} ", strong)
-}

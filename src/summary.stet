@@ -37,16 +37,17 @@ fn coverage_text(survey: Survey) -> Text {
 }
 
 // Says what the survey's list of cuts covers.
-pub fn span_scope_text(survey: Survey) -> Str {
+pub fn cut_list_scope_text(survey: Survey) -> Str {
   if survey.coverage is :whole_set { "in the set" } else { "in the checked span" }
 }
 
-// Says what the survey's damage is counted over.
-pub fn scope_text(survey: Survey) -> Str {
+// Says what the survey's damage is counted over. If the whole cycle was checked, that's one cycle
+// once it repeats, while the list of cuts starts in silence and can be longer.
+pub fn damage_scope_text(survey: Survey) -> Str {
   claim (result == "in the set") == (survey.coverage is :whole_set)
   claim result == "in the checked span" or result == "in the set" or survey.coverage is :whole_cycle
 
-  if survey.coverage is :whole_cycle { "in each cycle" } else { span_scope_text(survey) }
+  if survey.coverage is :whole_cycle { "in each cycle" } else { cut_list_scope_text(survey) }
 }
 
 fn damage_text(survey: Survey) -> Text {
@@ -67,7 +68,8 @@ fn damage_text(survey: Survey) -> Text {
 
   lost = survey.damage.lost_steps.with_noun("step")
   first = replay.cuts_from(survey, 0, 1).first() else panic("the survey counted a cut")
-  counted = "{cuts.with_noun("note is", "notes are")} cut {scope_text(survey)}, losing {lost}."
+  counted =
+    "{cuts.with_noun("note is", "notes are")} cut {damage_scope_text(survey)}, losing {lost}."
   "{counted} The first is at {timing.clock(first.step, survey.song.tempo)}."
 }
 

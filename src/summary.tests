@@ -64,7 +64,7 @@ test "at every point of a check, the words say no more than was checked" (drawn:
   cycle = survey.cycle else panic("drawn loops have a cycle")
   while not survey.is_finished() {
     expect coverage_text(survey).starts_with("Checking… {survey.span()} step")
-    expect damage_text(survey).is_blank() and scope_text(survey) == "in the checked span"
+    expect damage_text(survey).is_blank() and damage_scope_text(survey) == "in the checked span"
     _ = survey.advance(1)
   }
 
@@ -117,7 +117,7 @@ test "a set is only spoken of once it's checked, and nothing is said of later" (
   var survey = Survey.new(drawn.song())
   while not survey.is_finished() {
     expect coverage_text(survey).starts_with("Checking… {survey.span()} step")
-    expect damage_text(survey).is_blank() and span_scope_text(survey) == "in the checked span"
+    expect damage_text(survey).is_blank() and cut_list_scope_text(survey) == "in the checked span"
     _ = survey.advance(1)
   }
 

@@ -5,14 +5,10 @@ import ./app { App }
 import ./editor { Field }
 import ./song { Note }
 import ./styles
+import ./layout
 
 const column_width = 12
 const header_height = 1
-
-// Returns the first of `count` things to show, so that `selected` is near the middle of `room`.
-pub fn first_shown(selected: Int, count: Int, room: Int) -> Size {
-  max(min(selected - room / 2, count - room), 0)
-}
 
 pub fn draw(edit frame: Frame, state: App) {
   loops = state.editor.song.loops
@@ -21,8 +17,8 @@ pub fn draw(edit frame: Frame, state: App) {
   longest = loops.map(pattern => pattern.rows.size).max() else panic("a song has a loop")
   gutter_width = max("{longest}".size + 1, 5)
   columns = max((frame.columns - gutter_width) / column_width, 1)
-  first_column = first_shown(cursor.column, loops.size, columns)
-  first_row = first_shown(cursor.row, longest, rows)
+  first_column = layout.first_shown(cursor.column, loops.size, columns)
+  first_row = layout.first_shown(cursor.row, longest, rows)
   end_column = min(first_column + columns, loops.size)
   end_row = min(first_row + rows, longest)
 

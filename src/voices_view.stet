@@ -7,6 +7,7 @@ import ./styles
 import ./survey { Survey }
 import ./table_view
 import ./timing
+import ./layout
 
 const gutter_width = 5
 const step_width = 4
@@ -20,7 +21,7 @@ pub fn draw(edit frame: Frame, state: App) {
   playhead = state.playhead()
   lanes = (frame.rows - other_rows).clamp(0, survey.song.voices)
   room = max((frame.columns - gutter_width) / step_width, 1)
-  from = table_view.first_shown(playhead, survey.span(), room)
+  from = layout.first_shown(playhead, survey.span(), room)
   to = min(from + room, survey.span())
 
   place = "bar {timing.position(playhead)}, {timing.clock(playhead, survey.song.tempo)}"
@@ -30,7 +31,7 @@ pub fn draw(edit frame: Frame, state: App) {
     ""
   }
 
-  styles.heading(edit frame, "Voices at {place}{shown}")
+  layout.heading(edit frame, "Voices at {place}{shown}")
   draw_ruler(edit frame, from, to, playhead)
   for lane in 0..lanes {
     frame.put(0, 2 + lane, "{lane + 1}".pad_start(gutter_width - 1), styles.faint)
