@@ -34,7 +34,8 @@
 - Pitches go from C-1 to G9, lengths from 1 to 999 steps, priorities from 1 to 9 (9 is the highest),
   voices from 1 to 64 and the tempo from 20 to 300. Loops have no limit on their number or length.
 - While a length is typed, a refused fourth digit starts the two seconds again, and a refused first
-  `0` starts no length. Keys that had to wait, as for a note list, count as pressed when they're read.
+  `0` starts no length. Keys that had to wait, as for a note list, count as pressed when they're
+  read.
 - A set's length is typed as digits, with commas only between thousands, or as a time. So `4,5` and
   `+5` are refused. The first part of a time is any number of digits, as in `90:00`.
 - Until a set's check is done, the list of cuts counts them "in the checked span".
@@ -57,35 +58,46 @@
 - A key or an answer that leaves the table as it was, such as a refused edit, leaves the ticks too.
 - With a set, a loop's shifts are tried up to half its rows each way. Of a loop's equally good
   shifts, the smallest wins, and "later" beats "earlier".
-- With no set and too long a cycle, a shift may look better just by moving a clash beyond the checked
-  span.
+- With no set and too long a cycle, a shift may look better just by moving a clash beyond the
+  checked span.
 - With no set, shifts that would only move the whole piece to another time aren't suggested. So a
   loop whose rhythm's length shares no factor with the others' isn't shifted. An empty loop has no
   rhythm.
 - The lengths that are tried are one and two steps less, three quarters, and then repeated halves. A
   note loses more than half only if nothing gentler helps, and a shorter note has to save a cut.
 - A note list follows its last notes to their ends as the loops go on, up to the end of any set. So
-  it may show a cut just after its own span, but never after the set. A list of 16 bars begins with
-  the notes that are held into them, and has fewer bars near either end of the checked span.
+  it may show a cut just after its own span, but never after the set. A list from `W` begins with
+  the notes that are held into its bars.
 - Saving a note list replaces the earlier one of that name without asking.
-- Keys wait while a note list is written, so the table is saved first. After `q` or Ctrl-C, the
-  lists that were asked for are finished, even if the table had to be printed. A signal gives them
-  up, and any earlier files stay.
+- The table is saved before a note list is written. After `q` or Ctrl-C, the lists that were asked
+  for are finished, even if the table had to be printed. A signal gives them up, and any earlier
+  files stay.
 - If a note list can't be saved, the screen says so until that file is. If it still isn't at the
   end, it's named, and the exit code is 1.
 - While the program runs, an edit is saved within half a second. One just before Ctrl-Z waits until
-  the program resumes or is ended. It catches SIGINT, SIGTERM, SIGHUP and SIGQUIT, and another signal
-  that ends it, such as SIGUSR1, loses the last half second's edits.
-- If the last save fails, the exit code is 1. Undo doesn't outlast the program.
-- A save doesn't make a deleted folder again, so it fails.
-- A failed save that's tried again keeps the same outside version only once, unless its kept file
-  has meanwhile been changed or removed. What a failed save left in table.json isn't kept.
-- A save fails if table.json is a link to a kept file, since it would replace that file.
-- If the terminal can't be used, the table is only saved if there was an edit, even an undone one.
-- A folder that's moved away still belongs to the copy that had it. A note list that was being
-  written goes with it.
-- A save that's refused because another copy has the folder is tried again like any other. So once
-  that copy ends, its table is kept and mine takes its place. With nothing to save at the end, that
-  copy's table is left alone like a valid hand edit.
+  the program resumes or is ended. It catches SIGINT, SIGTERM, SIGHUP and SIGQUIT, and another
+  signal that ends it, such as SIGUSR1, loses the last half second's edits.
+- At the end, even after a signal, table.json is looked at once more. If it's missing, or isn't a
+  table that could be opened, the table is saved, edited or not. If that last save fails, the exit
+  code is 1. If the terminal can't be used, the table is only saved if there was an edit, even an
+  undone one.
+- Undo doesn't outlast the program.
 - At the start, a table.json that can't be read is left alone, and the program doesn't start. The
   same goes for a link that leads out of the folder.
+- A hand edit of table.json leaves the table on the screen as it is. The next save keeps its bytes,
+  valid or not, with the lowest free N from 1. The screen names the latest kept file, and at the end
+  each one is named on standard error. With nothing to save, a valid hand edit is left alone.
+- A hand edit that can't be read or kept is left alone, and the save fails. One that's made in the
+  very instant of a save may be missed, and is then lost.
+- A failed save that's tried again keeps the same outside version only once, unless its kept file
+  has meanwhile been changed or removed. What a failed save left in table.json isn't kept.
+- A save fails if the folder was deleted, or if table.json is a link to a kept file.
+- If the folder is replaced, as by a restore, the new one belongs to the copy of the program that
+  first opens it or saves to it, until that copy ends. In another that's already running, saving the
+  table or a note list fails, and says that the piece is open somewhere else. A folder that's
+  replaced in the very instant of a save may still get that save.
+- A folder that's moved away still belongs to the copy that had it. A note list that was being
+  written goes with it.
+- A save that's refused because another copy has the folder is tried again. So once that copy ends,
+  its table is kept and mine takes its place. With nothing to save at the end, that copy's table is
+  left alone like a valid hand edit.

@@ -1,7 +1,29 @@
-// How the program starts, or refuses to. The rest of a run is tested in src/main/.
+// How the program starts, or refuses to. Saving and ending are tested in src/main/.
 import file_details
 
 with main
+
+test "README.md's example runs as shown, from finding a cut to saving the note list" {
+  Env.arguments = ["set"]
+  steps = [
+    ("", "16 notes are cut in each cycle, losing 16 steps. The first is at 12:42.000."),
+    ("n", "Voices at bar 382.1.1"),
+    ("s", "Shift Bass 3 steps later"),
+    ("\r", "No note is ever cut."),
+    ("w", "Saved 79,840 notes, from bar 1.1.1 to 4096.1.1, in notes.csv."),
+  ]
+
+  exit_code = run_program(steps.map(step => step.0) + ["q"], gap: 5s, act: () => {
+    for (_, shown) in steps {
+      _ = tasks.sleep(5s)
+      expect screen_text().contains(shown)
+    }
+  })
+
+  expect exit_code == 0
+  expect io.read_text("set/notes.csv").lines()[1]
+    == "0:00.000,0,1250,1,1,1,Pad,1,E3,52,2,1,10,10,whole"
+}
 
 test "a file in place of the folder is left alone" {
   Fs.write_file("set", "shopping list")
